@@ -1,0 +1,24 @@
+# Notes
+
+## Open questions about the spec
+
+- **Should the crew close a valve that has no source behind it?** A valve between the segment and a
+  dead end needn't be closed to cut the leak off from the sources. The plan lists it anyway, since
+  the dead end would otherwise drain into the trench. The customers who lose supply are the same
+  either way.
+- **What if the crew reports a valve stuck open, and the records say that it's closed?** The crew is
+  believed, and the valve counts as open, both before and after the shutdown. Believing the records
+  could leave the leak running.
+- **Does a customer who had no supply to begin with "lose" it?** No. They're listed apart, so that
+  nobody takes them to have water.
+
+## Rules that must always hold
+
+1. Once I've closed the listed valves, no route is left from any source to the leak.
+2. I'm told that a leak can't be isolated exactly when closing every working valve wouldn't do it.
+3. The segment is all the pipe that can be reached from the leak without passing a working or a
+   closed valve, and no more.
+4. I'm only sent to valves on the segment's edge, and never to one that's stuck or already closed.
+5. Everyone who loses supply is on the list, however far away, and nobody who's still fed is.
+6. Nobody loses supply whom another choice of valves could have spared.
+7. A mistake in a name is refused, and never turns into a plan for some other network.
