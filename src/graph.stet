@@ -1,0 +1,163 @@
+// Finds everywhere that water can get to from some starting places.
+//
+// The standard graph package has this search too, but claims nothing about what it finds, and every
+// rule about a plan rests on that.
+
+part proofs/graph
+
+// A link joins two places, which are numbered from 0, and carries water both ways.
+pub data Link { a: Size, b: Size }
+
+pub type Graph {
+  pub readonly place_count: Size,
+  pub readonly links: List<Link>,
+  links_at: List<List<Size>>,
+}
+  claim every link in @links { link.a < @place_count and link.b < @place_count }
+  claim @links_at.size == @place_count and is_index_of(@links_at, @links)
+
+spec fn touches(link: Link, place: Int) -> Bool { link.a == place or link.b == place }
+
+// Each place lists just the links that touch it.
+spec fn is_index_of(links_at: [List<Size>], links: [Link]) -> Bool {
+  (every place in 0..links_at.size {
+    every link in links_at[place] { link < links.size and touches(links[link], place) }
+  })
+    and every place in 0..links_at.size {
+      every link in 0..links.size {
+        if touches(links[link], place) { links_at[place].has(link) }
+      }
+    }
+}
+
+pub fn Graph.new(place_count: Size, take links: List<Link>) -> Graph {
+  require links.all(link => link.a < place_count and link.b < place_count)
+  claim result.place_count == place_count and result.links == old links
+
+  var links_at = List.filled(place_count, List<Size>())
+  for number, link in links {
+    invariant links_at.size == place_count and is_index_of(links_at, links[..number])
+
+    links_at[link.a].push(number)
+    links_at[link.b].push(number)
+  }
+
+  Graph { place_count, links, links_at }
+}
+
+// An open link joins these two places.
+pub spec fn is_step(links: [Link], is_open: [Bool], from: Int, to: Int) -> Bool {
+  any i in 0..min(links.size, is_open.size) {
+    is_open[i]
+      and ((links[i].a == from and links[i].b == to) or (links[i].b == from and links[i].a == to))
+  }
+}
+
+// A route of at most this many steps leads from one of the starts to the place.
+pub spec fn has_route_within(
+  links: [Link],
+  is_open: [Bool],
+  starts: [Size],
+  place: Int,
+  steps: Int,
+) -> Bool {
+  decreases max(steps, 0)
+
+  if starts.any(start => start == place) { return true }
+  steps > 0 and any before: Size {
+    is_step(links, is_open, before, place)
+      and has_route_within(links, is_open, starts, before, steps - 1)
+  }
+}
+
+// Unlike a plain Int in a claim, this count has no limit.
+pub spec data Steps { count: Int }
+
+// A route through open links leads from one of the starts to the place.
+pub spec fn has_route(links: [Link], is_open: [Bool], starts: [Size], place: Int) -> Bool {
+  opaque
+  any steps: Steps { has_route_within(links, is_open, starts, place, steps.count) }
+}
+
+// No open link leads out of the region.
+pub spec fn is_sealed(links: [Link], is_open: [Bool], region: [Bool]) -> Bool {
+  is_open.size == links.size and every i in 0..links.size {
+    links[i].a < region.size
+      and links[i].b < region.size
+      and if is_open[i] { region[links[i].a] == region[links[i].b] }
+  }
+}
+
+// Returns a flag for each place, which is set if a route through open links leads there from one of
+// the starts.
+pub fn Graph.flood(self, is_open: [Bool], starts: [Size]) -> List<Bool> {
+  require is_open.size == @links.size, starts.all(start => start < @place_count)
+  claim result.size == @place_count and is_sealed(@links, is_open, result)
+  claim every place in 0..@place_count {
+    result[place] == has_route(@links, is_open, starts, place)
+  }
+
+  claim terminates
+
+  var is_wet = List.filled(@place_count, false), pending = List<Size>()
+  for at, start in starts {
+    invariant is_wet.size == @place_count
+    invariant every place in pending { place < @place_count and is_wet[place] }
+    invariant every done in starts[..at] { is_wet[done] }
+    invariant every place in 0..@place_count {
+      if is_wet[place] {
+        pending.has(place) and has_route(@links, is_open, starts, place)
+      }
+    }
+
+    proof start_has_route(@links, is_open, starts, start)
+    is_wet[start] = true
+    pending.push(start)
+  }
+
+  while pending.pop() is some(here) {
+    invariant is_wet.size == @place_count
+    invariant every place in pending { place < @place_count and is_wet[place] }
+    invariant every start in starts { is_wet[start] }
+    invariant every place in 0..@place_count {
+      if is_wet[place] { has_route(@links, is_open, starts, place) }
+    }
+
+    invariant every i in 0..@links.size {
+      if is_open[i] and is_wet[@links[i].a] != is_wet[@links[i].b] {
+        pending.has(@links[i].a) or pending.has(@links[i].b)
+      }
+    }
+
+    decreases pending.size + is_wet.count(wet => not wet)
+
+    spec work = pending.size + is_wet.count(wet => not wet)
+    for at, number in @links_at[here] {
+      invariant is_wet.size == @place_count and is_wet[here]
+      invariant every place in pending { place < @place_count and is_wet[place] }
+      invariant every start in starts { is_wet[start] }
+      invariant every place in 0..@place_count {
+        if is_wet[place] { has_route(@links, is_open, starts, place) }
+      }
+
+      invariant every i in 0..@links.size {
+        if is_open[i] and is_wet[@links[i].a] != is_wet[@links[i].b] {
+          pending.has(@links[i].a) or pending.has(@links[i].b) or @links_at[here][at..].has(i)
+        }
+      }
+
+      invariant pending.size + is_wet.count(wet => not wet) == work
+
+      link = @links[number]
+      there = if link.a == here { link.b } else { link.a }
+      if is_open[number] and not is_wet[there] {
+        proof route_extends(@links, is_open, starts, here, there)
+        is_wet[there] = true
+        pending.push(there)
+      }
+    }
+  }
+
+  proof routes_stay_inside(@links, is_open, starts, is_wet)
+  is_wet
+}
