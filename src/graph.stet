@@ -36,8 +36,6 @@ pub fn Graph.new(place_count: Size, take links: List<Link>) -> Graph {
 
   var links_at = List.filled(place_count, List<Size>())
   for number, link in links {
-    invariant links_at.size == place_count and is_index_of(links_at, links[..number])
-
     links_at[link.a].push(number)
     links_at[link.b].push(number)
   }
@@ -99,15 +97,13 @@ pub fn Graph.flood(self, is_open: [Bool], starts: [Size]) -> List<Bool> {
 
   claim terminates
 
+  // The pending places are wet, but their links haven't been followed yet.
   var is_wet = List.filled(@place_count, false), pending = List<Size>()
   for at, start in starts {
-    invariant is_wet.size == @place_count
-    invariant every place in pending { place < @place_count and is_wet[place] }
+    invariant @is_sound(is_open, starts, is_wet, pending)
     invariant every done in starts[..at] { is_wet[done] }
     invariant every place in 0..@place_count {
-      if is_wet[place] {
-        pending.has(place) and has_route(@links, is_open, starts, place)
-      }
+      if is_wet[place] { pending.has(place) }
     }
 
     proof start_has_route(@links, is_open, starts, start)
@@ -116,37 +112,17 @@ pub fn Graph.flood(self, is_open: [Bool], starts: [Size]) -> List<Bool> {
   }
 
   while pending.pop() is some(here) {
-    invariant is_wet.size == @place_count
-    invariant every place in pending { place < @place_count and is_wet[place] }
+    invariant @is_sound(is_open, starts, is_wet, pending)
     invariant every start in starts { is_wet[start] }
-    invariant every place in 0..@place_count {
-      if is_wet[place] { has_route(@links, is_open, starts, place) }
-    }
+    invariant @is_sealed_except(is_open, is_wet, pending, [])
+    decreases work_left(is_wet, pending)
 
-    invariant every i in 0..@links.size {
-      if is_open[i] and is_wet[@links[i].a] != is_wet[@links[i].b] {
-        pending.has(@links[i].a) or pending.has(@links[i].b)
-      }
-    }
-
-    decreases pending.size + is_wet.count(wet => not wet)
-
-    spec work = pending.size + is_wet.count(wet => not wet)
+    spec work = work_left(is_wet, pending)
     for at, number in @links_at[here] {
-      invariant is_wet.size == @place_count and is_wet[here]
-      invariant every place in pending { place < @place_count and is_wet[place] }
+      invariant @is_sound(is_open, starts, is_wet, pending) and is_wet[here]
       invariant every start in starts { is_wet[start] }
-      invariant every place in 0..@place_count {
-        if is_wet[place] { has_route(@links, is_open, starts, place) }
-      }
-
-      invariant every i in 0..@links.size {
-        if is_open[i] and is_wet[@links[i].a] != is_wet[@links[i].b] {
-          pending.has(@links[i].a) or pending.has(@links[i].b) or @links_at[here][at..].has(i)
-        }
-      }
-
-      invariant pending.size + is_wet.count(wet => not wet) == work
+      invariant @is_sealed_except(is_open, is_wet, pending, @links_at[here][at..])
+      invariant work_left(is_wet, pending) == work
 
       link = @links[number]
       there = if link.a == here { link.b } else { link.a }

@@ -1,12 +1,43 @@
-// Lemmas about routes.
+// The search's invariants, and lemmas about routes.
 part of graph
+
+// Only places that have a route are wet, and only wet places are pending.
+spec fn Graph.is_sound(
+  self,
+  is_open: [Bool],
+  starts: [Size],
+  is_wet: [Bool],
+  pending: [Size],
+) -> Bool {
+  is_wet.size == @place_count
+    and (every place in pending { place < @place_count and is_wet[place] })
+    and every place in 0..@place_count {
+      if is_wet[place] { has_route(@links, is_open, starts, place) }
+    }
+}
+
+// Each open link from wet to dry has a pending end, or is about to be followed.
+spec fn Graph.is_sealed_except(
+  self,
+  is_open: [Bool],
+  is_wet: [Bool],
+  pending: [Size],
+  next_links: [Size],
+) -> Bool {
+  every i in 0..@links.size {
+    if is_open.get(i) == true and is_wet.get(@links[i].a) != is_wet.get(@links[i].b) {
+      pending.has(@links[i].a) or pending.has(@links[i].b) or next_links.has(i)
+    }
+  }
+}
+
+spec fn work_left(is_wet: [Bool], pending: [Size]) -> Int {
+  pending.size + is_wet.count(wet => not wet)
+}
 
 proof fn start_has_route(links: [Link], is_open: [Bool], starts: [Size], place: Size) {
   require starts.has(place)
   claim has_route(links, is_open, starts, place)
-
-  spec steps = Steps { count: 0 }
-  prove has_route_within(links, is_open, starts, place, steps.count)
 }
 
 proof fn route_extends(links: [Link], is_open: [Bool], starts: [Size], from: Size, to: Size) {
