@@ -35,7 +35,7 @@ spec fn work_left(is_wet: [Bool], pending: [Size]) -> Int {
   pending.size + is_wet.count(wet => not wet)
 }
 
-proof fn start_has_route(links: [Link], is_open: [Bool], starts: [Size], place: Size) {
+pub proof fn start_has_route(links: [Link], is_open: [Bool], starts: [Size], place: Size) {
   require starts.has(place)
   claim has_route(links, is_open, starts, place)
 }
@@ -87,5 +87,65 @@ pub proof fn routes_stay_inside(links: [Link], is_open: [Bool], starts: [Size], 
     }
   } by {
     short_route_stays_inside(links, is_open, starts, region, steps.count)
+  }
+}
+
+// If some of the open links join two places, then water gets to both or to neither.
+pub proof fn joined_places_agree(
+  links: [Link],
+  joining: [Bool],
+  is_open: [Bool],
+  starts: [Size],
+  from: Size,
+  to: Size,
+) {
+  require joining.size == is_open.size,
+    every i in 0..joining.size {
+      if joining[i] { is_open[i] }
+    }
+
+  require has_route(links, joining, [from], to)
+  claim has_route(links, is_open, starts, from) == has_route(links, is_open, starts, to)
+
+  prove every steps: Steps {
+    if has_route_within(links, joining, [from], to, steps.count) {
+      has_route(links, is_open, starts, from) == has_route(links, is_open, starts, to)
+    }
+  } by {
+    near_places_agree(links, joining, is_open, starts, from, to, steps.count)
+  }
+}
+
+proof fn near_places_agree(
+  links: [Link],
+  joining: [Bool],
+  is_open: [Bool],
+  starts: [Size],
+  from: Size,
+  to: Size,
+  steps: Int,
+) {
+  require joining.size == is_open.size,
+    every i in 0..joining.size {
+      if joining[i] { is_open[i] }
+    }
+
+  require has_route_within(links, joining, [from], to, steps)
+  decreases max(steps, 0)
+  claim has_route(links, is_open, starts, from) == has_route(links, is_open, starts, to)
+
+  prove every before: Size {
+    if steps > 0
+        and is_step(links, joining, before, to)
+        and has_route_within(links, joining, [from], before, steps - 1) {
+      has_route(links, is_open, starts, from) == has_route(links, is_open, starts, to)
+    }
+  } by {
+    near_places_agree(links, joining, is_open, starts, from, before, steps - 1)
+    if has_route(links, is_open, starts, before) {
+      route_extends(links, is_open, starts, before, to)
+    }
+
+    if has_route(links, is_open, starts, to) { route_extends(links, is_open, starts, to, before) }
   }
 }

@@ -1,0 +1,128 @@
+// Works out a shutdown on a network whose parts have numbers in place of names.
+
+import ./graph { Graph, has_route }
+
+part proofs/isolation
+
+// What there is on a link to stop the water.
+pub type Joint = no_valve | working | closed | stuck_open
+
+// Each pipe and each junction is a place in the graph, and each end of a pipe is a link.
+pub data Layout {
+  graph: Graph,
+  joints: List<Joint>,  // one for each link
+  sources: List<Size>,  // the place of each source
+} where joints.size == graph.links.size, sources.all(place => place < graph.place_count)
+
+pub data Isolation {
+  segment: List<Size>,  // places
+  outcome: Outcome,
+}
+
+pub type Outcome =
+  | isolated(Shutdown)
+  | impossible(sources: List<Size>)  // These sources can't be shut off from the leak.
+
+pub data Shutdown {
+  close: List<Size>,  // links
+}
+
+// Which links are open once the crew has tried to close these. Only a working valve obeys.
+pub spec fn Layout.open_after(self, close: [Size]) -> [Bool] {
+  range_list(0, @joints.size).map(link => match @joints[link] {
+    :no_valve | :stuck_open => true
+    :working => not close.any(each => each == link)
+    :closed => false
+  })
+}
+
+// Which links would be open with every working valve closed.
+pub spec fn Layout.always_open(self) -> [Bool] {
+  @joints.map(joint => joint is :no_valve | :stuck_open)
+}
+
+// A route leads from a source to this place, once the crew has tried to close these valves.
+pub spec fn Layout.is_fed(self, place: Int, close: [Size]) -> Bool {
+  has_route(@graph.links, @open_after(close), @sources, place)
+}
+
+// This place can be reached from the leak without passing a working or a closed valve.
+pub spec fn Layout.is_in_segment(self, leak: Size, place: Int) -> Bool {
+  has_route(@graph.links, @always_open(), [leak], place)
+}
+
+// This link has a working valve, with the segment on just one side of it.
+pub spec fn Layout.is_edge_valve(self, leak: Size, link: Int) -> Bool {
+  0 <= link < @joints.size
+    and @joints[link] is :working
+    and @is_in_segment(leak, @graph.links[link].a) != @is_in_segment(leak, @graph.links[link].b)
+}
+
+pub fn Layout.isolate(self, leak: Size) -> Isolation {
+  require leak < @graph.place_count
+
+  // The segment is all that no valve can part from the leak.
+  claim lists(result.segment, @graph.place_count, place => @is_in_segment(leak, place))
+
+  // The valves to close are the working ones on its edge, and they leave no route to the leak.
+  claim if result.outcome is :isolated(shutdown) {
+    lists(shutdown.close, @joints.size, link => @is_edge_valve(leak, link))
+  }
+
+  claim if result.outcome is :isolated(shutdown) { not @is_fed(leak, shutdown.close) }
+
+  // It only gives up if no choice of valves would do, and it names the sources that are to blame.
+  claim if result.outcome is :impossible(_) {
+    every close: List<Size> { @is_fed(leak, close) }
+  }
+
+  claim if result.outcome is :impossible(sources) {
+    lists(sources, @sources.size, source => @is_in_segment(leak, @sources[source]))
+  }
+
+  claim terminates
+
+  in_segment = @graph.flood(@joints.map(joint => joint is :no_valve | :stuck_open), [leak])
+  segment = numbers_where(in_segment.size, place => in_segment[place])
+
+  sources = numbers_where(@sources.size, source => in_segment[@sources[source]])
+  if sources.first() is some(source) {
+    prove every close: List<Size> { @is_fed(leak, close) } by {
+      source_in_segment_feeds_leak(self, leak, @sources[source], close)
+    }
+
+    return Isolation { segment, outcome: :impossible(sources) }
+  }
+
+  close = numbers_where(@joints.size, link => {
+    ends = @graph.links[link]
+    @joints[link] is :working and in_segment[ends.a] != in_segment[ends.b]
+  })
+
+  proof graph.start_has_route(@graph.links, @always_open(), [leak], leak)
+  proof graph.routes_stay_inside(
+    @graph.links,
+    @open_after(close),
+    @sources,
+    in_segment.map(inside => not inside),
+  )
+  Isolation { segment, outcome: :isolated(Shutdown { close }) }
+}
+
+// These are just the numbers below `count` that pass the test, in order and with no repeats.
+pub spec fn lists(numbers: [Size], count: Size, test: pure fn(Size) -> Bool) -> Bool {
+  (every number in numbers { number < count })
+    and (every number in 0..count { numbers.has(number) == test(number) })
+    and every i in 1..numbers.size { numbers[i - 1] < numbers[i] }
+}
+
+fn numbers_where(count: Size, test: pure fn(Size) -> Bool) -> List<Size> {
+  var numbers = List<Size>()
+  for number in 0..count {
+    invariant lists(numbers, number, test)
+
+    if test(number) { numbers.push(number) }
+  }
+
+  numbers
+}
