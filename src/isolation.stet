@@ -10,9 +10,13 @@ pub type Joint = no_valve | working | closed | stuck_open
 // Each pipe and each junction is a place in the graph, and each end of a pipe is a link.
 pub data Layout {
   graph: Graph,
-  joints: List<Joint>,  // one for each link
-  sources: List<Size>,  // the place of each source
-} where joints.size == graph.links.size, sources.all(place => place < graph.place_count)
+  joints: List<Joint>,          // one for each link
+  sources: List<Size>,          // the place of each source
+  customers: List<List<Size>>,  // the places where each customer is connected
+}
+  where joints.size == graph.links.size,
+    sources.all(place => place < graph.place_count),
+    customers.all(places => places.all(place => place < graph.place_count))
 
 pub data Isolation {
   segment: List<Size>,  // places
@@ -24,7 +28,9 @@ pub type Outcome =
   | impossible(sources: List<Size>)  // These sources can't be shut off from the leak.
 
 pub data Shutdown {
-  close: List<Size>,  // links
+  close: List<Size>,          // links
+  losing_supply: List<Size>,  // customers
+  already_dry: List<Size>,    // customers who had no supply to lose
 }
 
 // Which links are open once the crew has tried to close these. Only a working valve obeys.
@@ -44,6 +50,11 @@ pub spec fn Layout.always_open(self) -> [Bool] {
 // A route leads from a source to this place, once the crew has tried to close these valves.
 pub spec fn Layout.is_fed(self, place: Int, close: [Size]) -> Bool {
   has_route(@graph.links, @open_after(close), @sources, place)
+}
+
+// At least one of this customer's connections is fed.
+pub spec fn Layout.has_supply(self, customer: Int, close: [Size]) -> Bool {
+  0 <= customer < @customers.size and any place in @customers[customer] { @is_fed(place, close) }
 }
 
 // This place can be reached from the leak without passing a working or a closed valve.
@@ -70,6 +81,19 @@ pub fn Layout.isolate(self, leak: Size) -> Isolation {
   }
 
   claim if result.outcome is :isolated(shutdown) { not @is_fed(leak, shutdown.close) }
+
+  // The list has everyone who had supply and then has none, and nobody else.
+  claim if result.outcome is :isolated(shutdown) {
+    lists(
+      shutdown.losing_supply,
+      @customers.size,
+      customer => @has_supply(customer, []) and not @has_supply(customer, shutdown.close),
+    )
+  }
+
+  claim if result.outcome is :isolated(shutdown) {
+    lists(shutdown.already_dry, @customers.size, customer => not @has_supply(customer, []))
+  }
 
   // It only gives up if no choice of valves would do, and it names the sources that are to blame.
   claim if result.outcome is :impossible(_) {
@@ -106,7 +130,35 @@ pub fn Layout.isolate(self, leak: Size) -> Isolation {
     @sources,
     in_segment.map(inside => not inside),
   )
-  Isolation { segment, outcome: :isolated(Shutdown { close }) }
+
+  had_supply = @supplied_after([])
+  keeps_supply = @supplied_after(close)
+  shutdown = Shutdown {
+    close,
+    losing_supply: numbers_where(@customers.size, i => had_supply[i] and not keeps_supply[i]),
+    already_dry: numbers_where(@customers.size, i => not had_supply[i]),
+  }
+
+  Isolation { segment, outcome: :isolated(shutdown) }
+}
+
+// Returns a flag for each customer, which is set if they have supply with these valves closed.
+fn Layout.supplied_after(self, close: [Size]) -> List<Bool> {
+  proved require every link in close { link < @joints.size and @joints[link] is :working }
+  claim result.size == @customers.size
+  claim every customer in 0..@customers.size { result[customer] == @has_supply(customer, close) }
+
+  var is_open = @joints.map(joint => joint is not :closed)
+  for at, link in close {
+    invariant is_open == @open_after(close[..at])
+
+    is_open[link] = false
+  }
+
+  prove is_open == @open_after(close)
+
+  is_wet = @graph.flood(is_open, @sources)
+  @customers.map(places => places.any(place => is_wet[place]))
 }
 
 // These are just the numbers below `count` that pass the test, in order and with no repeats.

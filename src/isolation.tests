@@ -1,9 +1,10 @@
 import ./graph { Link }
 
-// A row of places, with these joints between them and a source at place 0.
+// A row of places, with these joints between them, a source at place 0 and a customer at each.
 fn row(joints: [Joint]) -> Layout {
   links = List.filled_by(joints.size, i => Link { a: i, b: i + 1 })
-  Layout { graph: Graph(joints.size + 1, links), joints, sources: [0] }
+  customers = List<List<Size>>.filled_by(joints.size + 1, place => [place])
+  Layout { graph: Graph(joints.size + 1, links), joints, sources: [0], customers }
 }
 
 fn Isolation.shutdown(self) -> Shutdown {
@@ -29,4 +30,29 @@ test "the segment goes on past a stuck valve" {
 test "a source inside the segment can't be shut off" {
   expect row([:stuck_open, :no_valve, :working]).isolate(2)
     == Isolation { segment: [0, 1, 2], outcome: :impossible([0]) }
+}
+
+test "customers far beyond the segment lose supply if it was their only feed" {
+  expect row([:working, :working, :working, :working]).isolate(1).shutdown().losing_supply
+    == [1, 2, 3, 4]
+}
+
+test "customers who are fed from the other end keep their supply" {
+  layout = Layout { ..row([:working, :working, :working]), sources: [0, 3] }
+  expect layout.isolate(1).shutdown().losing_supply == [1]
+}
+
+test "a source behind a closed valve is no other feed" {
+  layout = Layout { ..row([:working, :working, :closed]), sources: [0, 3] }
+  expect layout.isolate(1).shutdown().losing_supply == [1, 2]
+}
+
+test "a customer with two connections only loses supply if both go dry" {
+  layout = Layout { ..row([:working, :working]), customers: [[0, 1], [1, 2]] }
+  expect layout.isolate(1).shutdown().losing_supply == [1]
+}
+
+test "customers who had no supply are listed apart" {
+  expect row([:working, :closed]).isolate(1).shutdown()
+    == Shutdown { close: [0], losing_supply: [1], already_dry: [2] }
 }
