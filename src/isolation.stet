@@ -95,6 +95,14 @@ pub fn Layout.isolate(self, leak: Size) -> Isolation {
     lists(shutdown.already_dry, @customers.size, customer => not @has_supply(customer, []))
   }
 
+  // No other way of stopping the leak would have spared anyone on that list.
+  claim if result.outcome is :isolated(shutdown) {
+    every other: List<Size> {
+      @is_fed(leak, other)
+        or every customer in shutdown.losing_supply { not @has_supply(customer, other) }
+    }
+  }
+
   // It only gives up if no choice of valves would do, and it names the sources that are to blame.
   claim if result.outcome is :impossible(_) {
     every close: List<Size> { @is_fed(leak, close) }
@@ -130,6 +138,16 @@ pub fn Layout.isolate(self, leak: Size) -> Isolation {
     @sources,
     in_segment.map(inside => not inside),
   )
+
+  prove every other: List<Size> {
+    if not @is_fed(leak, other) {
+      every place: Size {
+        if @is_fed(place, other) { @is_fed(place, close) }
+      }
+    }
+  } by {
+    edge_spares_the_most(self, leak, close, other)
+  }
 
   had_supply = @supplied_after([])
   keeps_supply = @supplied_after(close)

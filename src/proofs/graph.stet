@@ -149,3 +149,74 @@ proof fn near_places_agree(
     if has_route(links, is_open, starts, to) { route_extends(links, is_open, starts, to, before) }
   }
 }
+
+// Shutting links that no water got to leaves every route as it was.
+pub proof fn routes_survive(links: [Link], was_open: [Bool], is_open: [Bool], starts: [Size]) {
+  require keeps_wet_links(links, was_open, is_open, starts)
+  claim every place: Size {
+    if has_route(links, was_open, starts, place) { has_route(links, is_open, starts, place) }
+  }
+
+  prove every steps: Steps {
+    every place: Size {
+      if has_route_within(links, was_open, starts, place, steps.count) {
+        has_route(links, is_open, starts, place)
+      }
+    }
+  } by {
+    short_routes_survive(links, was_open, is_open, starts, steps.count)
+  }
+}
+
+// Each link that was open, with water at both ends, is still open.
+pub spec fn keeps_wet_links(
+  links: [Link],
+  was_open: [Bool],
+  is_open: [Bool],
+  starts: [Size],
+) -> Bool {
+  was_open.size == links.size and is_open.size == links.size and every i in 0..links.size {
+    if was_open[i]
+        and has_route(links, was_open, starts, links[i].a)
+        and has_route(links, was_open, starts, links[i].b) {
+      is_open[i]
+    }
+  }
+}
+
+proof fn short_routes_survive(
+  links: [Link],
+  was_open: [Bool],
+  is_open: [Bool],
+  starts: [Size],
+  steps: Int,
+) {
+  require keeps_wet_links(links, was_open, is_open, starts)
+  decreases max(steps, 0)
+  claim every place: Size {
+    if has_route_within(links, was_open, starts, place, steps) {
+      has_route(links, is_open, starts, place)
+    }
+  }
+
+  prove every start in starts { has_route(links, is_open, starts, start) } by {
+    start_has_route(links, is_open, starts, start)
+  }
+
+  if steps > 0 {
+    short_routes_survive(links, was_open, is_open, starts, steps - 1)
+    prove every before: Size {
+      every place: Size {
+        if is_step(links, was_open, before, place)
+            and has_route_within(links, was_open, starts, before, steps - 1) {
+          has_route(links, is_open, starts, place)
+        }
+      }
+    } by {
+      spec fewer = Steps { count: steps - 1 }
+      prove has_route_within(links, was_open, starts, before, fewer.count)
+      route_extends(links, was_open, starts, before, place)
+      route_extends(links, is_open, starts, before, place)
+    }
+  }
+}

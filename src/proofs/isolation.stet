@@ -15,3 +15,33 @@ proof fn source_in_segment_feeds_leak(layout: Layout, leak: Size, source: Size, 
     source,
   )
 }
+
+// Any choice of valves that stops the leak leaves the whole segment dry. So water that gets to a
+// place never passes the segment's edge, and closing that edge doesn't stop it.
+proof fn edge_spares_the_most(layout: Layout, leak: Size, edge: [Size], other: [Size]) {
+  require every link in edge { layout.is_edge_valve(leak, link) }
+  require not layout.is_fed(leak, other)
+  claim every place: Size {
+    if layout.is_fed(place, other) { layout.is_fed(place, edge) }
+  }
+
+  prove every place: Size {
+    if layout.is_in_segment(leak, place) { not layout.is_fed(place, other) }
+  } by {
+    graph.joined_places_agree(
+      layout.graph.links,
+      layout.always_open(),
+      layout.open_after(other),
+      layout.sources,
+      leak,
+      place,
+    )
+  }
+
+  graph.routes_survive(
+    layout.graph.links,
+    layout.open_after(other),
+    layout.open_after(edge),
+    layout.sources,
+  )
+}
