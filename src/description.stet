@@ -1,0 +1,22 @@
+// A network as an engineer writes it down, with a name for each part. It hasn't been checked yet.
+
+pub data Description {
+  junctions: List<Text>,  // wherever pipes meet or end
+  pipes: List<Pipe>,
+  valves: List<Valve>,
+  sources: List<Source>,
+  customers: List<Customer>,
+}
+
+// A pipe runs between two junctions, and water can go either way along it.
+pub data Pipe { id: Text, from: Text, to: Text }
+
+// A valve sits at one end of a pipe, between the pipe and the junction there.
+pub data Valve { id: Text, pipe: Text, junction: Text, state: ValveState = :open }
+
+pub type ValveState = open | closed | stuck_open
+
+pub data Source { id: Text, junction: Text }
+
+// A customer has a connection to each of these, and has supply while any of them is fed.
+pub data Customer { id: Text, pipes: List<Text> = [], junctions: List<Text> = [] }
