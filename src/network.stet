@@ -1,9 +1,10 @@
-// The library: checks a description of a network.
+// The library: checks a description of a network, and plans the shutdown for a leak in it.
 
 import ./description { Customer, Description, Valve, ValveState }
 import ./graph { Graph, Link }
 import ./isolation { Joint, Layout }
 import ./names { Kind, Names, UnknownName }
+import ./plan { Plan, Segment, Shutdown, Unstoppable }
 
 pub type Network {
   layout: Layout,
@@ -11,7 +12,7 @@ pub type Network {
   valves: Names,
   sources: Names,
   customers: Names,
-  valve_links: List<Size>,  // the link that each valve is on
+  valve_on: List<Size?>,  // for each link
 }
 
 // A part of the description that doesn't fit with the rest.
@@ -39,6 +40,9 @@ fn Places.count(self) -> Size { @pipes.all.size + @junctions.all.size }
 fn Places.pipe(self, name: Str) -> Size { @pipes.number_of(name) }
 fn Places.junction(self, name: Str) -> Size { @pipes.all.size + @junctions.number_of(name) }
 
+// The links go pipe by pipe, with one for each end.
+fn ends_of(pipe: Size) -> List<Size> { [2 * pipe, 2 * pipe + 1] }
+
 pub fn Network.new(description: Description) -> Network {
   places = Places {
     pipes: Names(:pipe, description.pipes.map(pipe => pipe.id)),
@@ -49,7 +53,6 @@ pub fn Network.new(description: Description) -> Network {
   sources = Names(:source, description.sources.map(source => source.id))
   customers = Names(:customer, description.customers.map(customer => customer.id))
 
-  // Pipe n's two ends are the links 2n and 2n + 1.
   var links = List<Link>()
   for number, pipe in description.pipes {
     for end in [pipe.from, pipe.to] {
@@ -57,11 +60,12 @@ pub fn Network.new(description: Description) -> Network {
     }
   }
 
-  var joints = List.filled(links.size, Joint.no_valve), valve_links = List<Size>()
-  for valve in description.valves {
+  var joints = List.filled(links.size, Joint.no_valve)
+  var valve_on = List<Size?>.filled(links.size, none)
+  for number, valve in description.valves {
     link = free_end_for(valve, places, links, joints)
     joints[link] = joint_for(valve.state)
-    valve_links.push(link)
+    valve_on[link] = number
   }
 
   layout = Layout {
@@ -73,7 +77,41 @@ pub fn Network.new(description: Description) -> Network {
     customers: description.customers.map(customer => connections_of(customer, places)),
   }
 
-  Network { layout, places, valves, sources, customers, valve_links }
+  Network { layout, places, valves, sources, customers, valve_on }
+}
+
+// Plans the shutdown for a leak in the named pipe.
+pub fn Network.plan(self, leak: Str) -> Plan {
+  found = @layout.isolate(@places.pipe(leak))
+  Plan {
+    leak,
+    segment: @name_segment(found.segment),
+    outcome: match found.outcome {
+      :isolated(shutdown) => :isolated(Shutdown {
+        close: @valves_on(shutdown.close),
+        losing_supply: @customers.of_numbers(shutdown.losing_supply),
+        already_dry: @customers.of_numbers(shutdown.already_dry),
+      })
+      :impossible(sources) => :impossible(Unstoppable { sources: @sources.of_numbers(sources) })
+    },
+  }
+}
+
+fn Network.name_segment(self, places: [Size]) -> Segment {
+  pipe_count = @places.pipes.all.size
+  pipes = places.filter(place => place < pipe_count)
+  junctions = places.filter(place => place >= pipe_count).map(place => Size(place - pipe_count))
+  ends = pipes.flat_map(pipe => ends_of(pipe))
+  Segment {
+    pipes: @places.pipes.of_numbers(pipes),
+    junctions: @places.junctions.of_numbers(junctions),
+    stuck_valves: @valves_on(ends.filter(link => @layout.joints[link] is :stuck_open)),
+  }
+}
+
+fn Network.valves_on(self, links: [Size]) -> List<Text> {
+  valves = links.map(link => @valve_on[link] else panic("a plan only names links that have valves"))
+  @valves.of_numbers(valves.sorted())
 }
 
 // Looks up a name that a part mentions, and blames that part if there's no such name.
@@ -85,7 +123,7 @@ fn in_part(kind: Kind, name: Str, look_up: fn() -> Size fails UnknownName) -> Si
 fn free_end_for(valve: Valve, places: Places, links: [Link], joints: [Joint]) -> Size {
   pipe = in_part(:valve, valve.id, () => places.pipe(valve.pipe))
   junction = in_part(:valve, valve.id, () => places.junction(valve.junction))
-  ends = [2 * pipe, 2 * pipe + 1].filter(link => links[link].b == junction)
+  ends = ends_of(pipe).filter(link => links[link].b == junction)
   if ends.is_empty() {
     fail BadPart { kind: :valve, name: valve.id, fault: :not_at_pipe_end }
   }

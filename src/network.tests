@@ -1,4 +1,4 @@
-import ./description { Pipe }
+import ./description { Pipe, Source }
 import ./samples { village }
 
 // What's wrong with the village after this change, or none if it's accepted.
@@ -48,4 +48,62 @@ test "a valve needs an end of its pipe to itself" {
 test "a customer needs a connection" {
   expect refusal(it => it.customers[0].pipes = [])
     == `customer "bakery": it isn't connected to any pipe or junction`
+}
+
+fn Plan.shutdown(self) -> Shutdown {
+  :isolated(shutdown) = @outcome else panic("the leak should be isolated")
+  shutdown
+}
+
+test "a leak in the ring only cuts off those who have no other feed" {
+  expect Network(village()).plan("north") == Plan {
+    leak: "north",
+    segment: Segment { pipes: ["north"], junctions: [], stuck_valves: [] },
+    outcome: :isolated(Shutdown {
+      close: ["V2", "V3"],
+      losing_supply: ["bakery"],
+      already_dry: [],
+    }),
+  }
+}
+
+test "the farm loses supply when its only feed runs through the segment" {
+  expect Network(village()).plan("south").shutdown()
+    == Shutdown { close: ["V3", "V6", "V7"], losing_supply: ["school", "farm"], already_dry: [] }
+}
+
+test "a closed valve takes away the ring's other feed" {
+  var description = village()
+  description.valves[4].state = :closed
+  expect Network(description).plan("north").shutdown().losing_supply == ["bakery", "school", "farm"]
+}
+
+test "a second source feeds the far side" {
+  var description = village()
+  description.sources.push(Source { id: "well", junction: "F" })
+  expect Network(description).plan("south").shutdown().losing_supply == ["school"]
+}
+
+test "a valve that has a bypass isn't worth closing" {
+  var description = village()
+  description.pipes.push(Pipe { id: "bypass", from: "C", to: "E" })
+  expect Network(description).plan("south").shutdown().close == ["V3", "V6", "V8"]
+}
+
+test "a pipe that loops back to its junction needs a valve at both ends" {
+  var description = village()
+  description.pipes.push(Pipe { id: "loop", from: "F", to: "F" })
+  description.valves.push(Valve { id: "L1", pipe: "loop", junction: "F" })
+  expect Network(description).plan("loop").shutdown().close == ["V8"]
+  description.valves.push(Valve { id: "L2", pipe: "loop", junction: "F" })
+  expect Network(description).plan("loop").shutdown().close == ["L1", "L2"]
+}
+
+test "a leak with no valve between it and a source can't be isolated" {
+  expect Network(village()).plan("trunk").outcome
+    == :impossible(Unstoppable { sources: ["reservoir"] })
+}
+
+test "the leak has to be in a known pipe" {
+  expect Network(village()).plan("A") fails UnknownName { kind: :pipe, name: "A" }
 }
