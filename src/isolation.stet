@@ -160,6 +160,31 @@ pub fn Layout.isolate(self, leak: Size) -> Isolation {
   Isolation { segment, outcome: :isolated(shutdown) }
 }
 
+pub fn Layout.mark_stuck(edit self, link: Size) {
+  require link < @joints.size
+  claim identical(self, Layout {
+    ..old self,
+    joints: (old @joints).with_item_at(link, :stuck_open),
+  })
+
+  // Whatever the leak, its segment loses nothing, and has both sides of this valve or neither.
+  claim every leak: Size {
+    every place: Size {
+      if (old self).is_in_segment(leak, place) { @is_in_segment(leak, place) }
+    }
+  } by {
+    graph.routes_survive(@graph.links, (old self).always_open(), @always_open(), [leak])
+  }
+
+  claim every leak: Size {
+    @is_in_segment(leak, @graph.links[link].a) == @is_in_segment(leak, @graph.links[link].b)
+  } by {
+    graph.ends_agree(@graph.links, @always_open(), [leak], link)
+  }
+
+  @joints[link] = :stuck_open
+}
+
 // Returns a flag for each customer, which is set if they have supply with these valves closed.
 fn Layout.supplied_after(self, close: [Size]) -> List<Bool> {
   proved require every link in close { link < @joints.size and @joints[link] is :working }

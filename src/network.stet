@@ -13,6 +13,7 @@ pub type Network {
   sources: Names,
   customers: Names,
   valve_on: List<Size?>,  // for each link
+  link_of: List<Size>,    // for each valve
 }
 
 // A part of the description that doesn't fit with the rest.
@@ -61,11 +62,12 @@ pub fn Network.new(description: Description) -> Network {
   }
 
   var joints = List.filled(links.size, Joint.no_valve)
-  var valve_on = List<Size?>.filled(links.size, none)
+  var valve_on = List<Size?>.filled(links.size, none), link_of = List<Size>()
   for number, valve in description.valves {
     link = free_end_for(valve, places, links, joints)
     joints[link] = joint_for(valve.state)
     valve_on[link] = number
+    link_of.push(link)
   }
 
   layout = Layout {
@@ -77,7 +79,13 @@ pub fn Network.new(description: Description) -> Network {
     customers: description.customers.map(customer => connections_of(customer, places)),
   }
 
-  Network { layout, places, valves, sources, customers, valve_on }
+  Network { layout, places, valves, sources, customers, valve_on, link_of }
+}
+
+// Records that the crew found the named valve stuck open, for every later plan. The crew is
+// believed even if the description says that the valve is closed.
+pub fn Network.report_stuck(edit self, valve: Str) {
+  @layout.mark_stuck(@link_of[@valves.number_of(valve)])
 }
 
 // Plans the shutdown for a leak in the named pipe.

@@ -107,3 +107,48 @@ test "a leak with no valve between it and a source can't be isolated" {
 test "the leak has to be in a known pipe" {
   expect Network(village()).plan("A") fails UnknownName { kind: :pipe, name: "A" }
 }
+
+test "each stuck valve moves the plan out to the next valves, until there are none" {
+  var network = Network(village())
+  network.report_stuck("V3")
+  expect network.plan("north") == Plan {
+    leak: "north",
+    segment: Segment { pipes: ["north", "south"], junctions: ["C"], stuck_valves: ["V3"] },
+    outcome: :isolated(Shutdown {
+      close: ["V2", "V6", "V7"],
+      losing_supply: ["bakery", "school", "farm"],
+      already_dry: [],
+    }),
+  }
+
+  network.report_stuck("V2")
+  expect network.plan("north").shutdown() == Shutdown {
+    close: ["V1", "V4", "V6", "V7"],
+    losing_supply: ["bakery", "clinic", "school", "farm"],
+    already_dry: [],
+  }
+
+  network.report_stuck("V1")
+  expect network.plan("north").outcome == :impossible(Unstoppable { sources: ["reservoir"] })
+  expect network.plan("north").segment.stuck_valves == ["V1", "V2", "V3"]
+}
+
+test "a stuck valve elsewhere changes nothing" {
+  var network = Network(village())
+  network.report_stuck("V8")
+  expect network.plan("north") == Network(village()).plan("north")
+}
+
+test "the crew is believed about a valve that's recorded as closed" {
+  var description = village()
+  description.valves[2].state = :closed
+  var network = Network(description)
+  expect network.plan("north").shutdown().close == ["V2"]
+  network.report_stuck("V3")
+  expect network.plan("north").shutdown().close == ["V2", "V6", "V7"]
+}
+
+test "a report about an unknown valve is refused" {
+  var network = Network(village())
+  expect network.report_stuck("V9") fails UnknownName { kind: :valve, name: "V9" }
+}

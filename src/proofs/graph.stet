@@ -54,6 +54,17 @@ proof fn route_extends(links: [Link], is_open: [Bool], starts: [Size], from: Siz
   }
 }
 
+// Water gets to both ends of an open link, or to neither.
+pub proof fn ends_agree(links: [Link], is_open: [Bool], starts: [Size], link: Size) {
+  require link < links.size, link < is_open.size, is_open[link]
+  claim has_route(links, is_open, starts, links[link].a)
+    == has_route(links, is_open, starts, links[link].b)
+
+  Link { a, b } = links[link]
+  if has_route(links, is_open, starts, a) { route_extends(links, is_open, starts, a, b) }
+  if has_route(links, is_open, starts, b) { route_extends(links, is_open, starts, b, a) }
+}
+
 proof fn short_route_stays_inside(
   links: [Link],
   is_open: [Bool],
