@@ -1,0 +1,153 @@
+// Compares the library with a slow model that's written from the spec, and works on names alone.
+// That covers the step from names to numbers and back, which the proofs leave out.
+
+import random
+import ./description { Customer, Description, Pipe, Source, Valve, ValveState }
+import ./network { Network }
+import ./plan { Plan, Segment, Shutdown, Unstoppable }
+
+type Part = pipe(Text) | junction(Text)
+
+// Everywhere that water gets to from these parts, if it can't pass the valves in `shut`.
+fn spread(town: Description, shut: [Valve], from: [Part]) -> Set<Part> {
+  var wet = Set.of(from)
+  loop {
+    size_before = wet.size
+    for pipe in town.pipes {
+      for end in [pipe.from, pipe.to] {
+        ends_here = [pipe.from, pipe.to].count(other => other == end)
+        if shut.count(valve => valve.pipe == pipe.id and valve.junction == end) == ends_here {
+          continue
+        }
+
+        if wet.has(:pipe(pipe.id)) { wet.add(:junction(end)) }
+        if wet.has(:junction(end)) { wet.add(:pipe(pipe.id)) }
+      }
+    }
+
+    if wet.size == size_before { return wet }
+  }
+}
+
+fn fed_parts(town: Description, close: [Text]) -> Set<Part> {
+  shut = town.valves.filter(valve => valve.state is :closed or close.has(valve.id))
+  spread(town, shut, town.sources.map(source => Part.junction(source.junction)))
+}
+
+fn has_water(customer: Customer, fed: Set<Part>) -> Bool {
+  customer.pipes.any(id => fed.has(:pipe(id)))
+    or customer.junctions.any(id => fed.has(:junction(id)))
+}
+
+fn model_plan(town: Description, leak: Str) -> Plan {
+  inside =
+    spread(town, town.valves.filter(valve => valve.state is not :stuck_open), [Part.pipe(leak)])
+  segment = Segment {
+    pipes: town.pipes.map(pipe => pipe.id).filter(id => inside.has(:pipe(id))),
+    junctions: town.junctions.filter(id => inside.has(:junction(id))),
+    stuck_valves: town.valves
+      .filter(valve => valve.state is :stuck_open and inside.has(:pipe(valve.pipe)))
+      .map(valve => valve.id),
+  }
+
+  working = town.valves.filter(valve => valve.state is :open)
+  if fed_parts(town, working.map(valve => valve.id)).has(:pipe(leak)) {
+    sources = town.sources.filter(source => inside.has(:junction(source.junction)))
+    return Plan {
+      leak,
+      segment,
+      outcome: :impossible(Unstoppable { sources: sources.map(source => source.id) }),
+    }
+  }
+
+  close = working
+    .filter(valve => inside.has(:pipe(valve.pipe)) != inside.has(:junction(valve.junction)))
+    .map(valve => valve.id)
+  before = fed_parts(town, [])
+  after = fed_parts(town, close)
+  expect not after.has(:pipe(leak))
+  shutdown = Shutdown {
+    close,
+    losing_supply: town.customers
+      .filter(each => has_water(each, before) and not has_water(each, after))
+      .map(each => each.id),
+    already_dry: town.customers.filter(each => not has_water(each, before)).map(each => each.id),
+  }
+
+  Plan { leak, segment, outcome: :isolated(shutdown) }
+}
+
+// Parts of every kind draw on the same few names, and are listed in no particular order.
+fn some_names(edit rng: random.Rng, count: Size) -> List<Text> {
+  var names = List.filled_by(count, number => "{number}")
+  rng.shuffle(edit names)
+  names
+}
+
+fn one_of(edit rng: random.Rng, names: [Text]) -> Text { names[rng.below(names.size)] }
+
+// The towns have loops, parallel pipes, parts that aren't connected, and sometimes no source.
+fn random_town(edit rng: random.Rng) -> Description {
+  junctions = some_names(edit rng, 1 + rng.below(9))
+  pipe_names = some_names(edit rng, 1 + rng.below(12))
+  var town = Description { junctions, pipes: [], valves: [], sources: [], customers: [] }
+  for id in pipe_names {
+    pipe = Pipe { id, from: one_of(edit rng, junctions), to: one_of(edit rng, junctions) }
+    town.pipes.push(pipe)
+    for junction in [pipe.from, pipe.to] {
+      state: ValveState = match rng.below(10) {
+        0..=5 => :open
+        6 => :closed
+        7 => :stuck_open
+        else => continue
+      }
+
+      town.valves.push(Valve { id: "{town.valves.size}", pipe: id, junction, state })
+    }
+  }
+
+  rng.shuffle(edit town.valves)
+  for id in some_names(edit rng, rng.below(4)) {
+    town.sources.push(Source { id, junction: one_of(edit rng, junctions) })
+  }
+
+  for id in some_names(edit rng, rng.below(8)) {
+    var customer = Customer { id }
+    for _ in 0..=rng.below(2) {
+      if rng.below(2) == 0 {
+        customer.pipes.push(one_of(edit rng, pipe_names))
+      } else {
+        customer.junctions.push(one_of(edit rng, junctions))
+      }
+    }
+
+    town.customers.push(customer)
+  }
+
+  town
+}
+
+test "plans match the model, before and after reports of stuck valves" {
+  var rng = random.new(1), impossible = 0, with_losses = 0
+  for _ in 0..300 {
+    var town = random_town(edit rng), network = Network(town)
+    for _ in 0..3 {
+      for pipe in town.pipes {
+        plan = network.plan(pipe.id)
+        expect plan == model_plan(town, pipe.id)
+        match plan.outcome {
+          :impossible(_) => impossible += 1
+          :isolated(shutdown) => if not shutdown.losing_supply.is_empty() { with_losses += 1 }
+        }
+      }
+
+      if town.valves.is_empty() { break }
+      edit valve = town.valves[rng.below(town.valves.size)]
+      valve.state = :stuck_open
+      network.report_stuck(valve.id)
+    }
+  }
+
+  // The towns have to be varied enough for the comparison to mean something.
+  expect impossible > 500 and with_losses > 500
+}
