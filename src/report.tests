@@ -1,0 +1,49 @@
+import ./plan { Segment, Shutdown, Unstoppable }
+
+test "a shutdown shows each of its lists, and says so if nobody loses supply" {
+  plan = Plan {
+    leak: "P1",
+    segment: Segment { pipes: ["P1", "P2"], junctions: ["J"], stuck_valves: ["V3"] },
+    outcome: :isolated(Shutdown { close: ["V1", "V2"], losing_supply: [], already_dry: ["mill"] }),
+  }
+
+  expect text(plan) == """
+    The leak in pipe P1 can be isolated.
+
+    Valves to close (2):
+      V1
+      V2
+
+    Customers who lose supply: none
+
+    Customers who already had no supply (1):
+      mill
+
+    Pipes in the segment (2):
+      P1
+      P2
+
+    Stuck valves in the segment (1):
+      V3
+
+    """
+}
+
+test "a name can't add lines to the report" {
+  plan = Plan {
+    leak: "P\n1",
+    segment: Segment { pipes: ["P\n1"], junctions: [], stuck_valves: [] },
+    outcome: :impossible(Unstoppable { sources: ["well"] }),
+  }
+
+  expect text(plan) == """
+    The leak in pipe P�1 CANNOT be isolated.
+
+    Sources that no working valve shuts off (1):
+      well
+
+    Pipes in the segment (1):
+      P�1
+
+    """
+}
