@@ -1,5 +1,7 @@
 // A network as an engineer writes it down, with a name for each part. It hasn't been checked yet.
 
+import json { Json }
+
 pub data Description {
   junctions: List<Text>,  // wherever pipes meet or end
   pipes: List<Pipe>,
@@ -20,3 +22,8 @@ pub data Source { id: Text, junction: Text }
 
 // A customer has a connection to each of these, and has supply while any of them is fed.
 pub data Customer { id: Text, pipes: List<Text> = [], junctions: List<Text> = [] }
+
+Description is Json
+
+// An unknown field is refused, since a misspelled "state" would leave a closed valve open.
+pub fn from_json(source: [u8]) -> Description { json.decode_strict<Description>(source) }
