@@ -1,0 +1,72 @@
+import server/scenarios { CommandResult, run_command, start_command, write_file }
+
+const village_json: [u8] = embed "../examples/village.json"
+
+fn with_village(scene: fn()) {
+  scenarios.run(main, autostart: false, () => {
+    write_file("village", village_json)
+    scene()
+  })
+}
+
+fn refused(message: Str) -> CommandResult {
+  CommandResult { exit_code: 2, stderr: "isolate: {message}\n" }
+}
+
+test "a plan works around a stuck valve" with scenarios {
+  stdout = """
+    The leak in pipe north can be isolated.
+
+    Valves to close (3):
+      V2
+      V6
+      V7
+
+    Customers who lose supply (3):
+      bakery
+      school
+      farm
+
+    Pipes in the segment (2):
+      north
+      south
+
+    Stuck valves in the segment (1):
+      V3
+
+    """
+  with_village(() => {
+    expect run_command("village north --stuck V3") == CommandResult { stdout }
+  })
+}
+
+test "a leak that can't be isolated exits with 1" with scenarios {
+  with_village(() => {
+    ran = run_command("village north -s V2 -s V1")
+    expect ran.exit_code == 1
+      and ran.stdout.starts_with("The leak in pipe north CANNOT be isolated.\n")
+  })
+}
+
+test "bad input exits with 2, and prints no plan" with scenarios {
+  with_village(() => {
+    expect run_command("village nroth") == refused(`there's no pipe named "nroth"`)
+    expect run_command("village north --stuck v3") == refused(`there's no valve named "v3"`)
+    expect run_command("town north") == refused(`"town": no such file or folder`)
+    expect run_command("village").exit_code == 2
+
+    write_file("typo", village_json.replace(`"to": "F"`, `"to": "G"`))
+    expect run_command("typo north") == refused(`pipe "track": there's no junction named "G"`)
+    write_file("typo", village_json.replace("state", "status"))
+    expect run_command("typo north")
+      == refused(`"valves[7]": line 19: the name at column 52 isn't allowed here`)
+  })
+}
+
+test "a plan that can't be printed exits with 3" with scenarios {
+  with_village(() => {
+    process = start_command("village north")
+    process.close_output()
+    expect process.wait_for_exit(1m) == 3
+  })
+}
