@@ -2,6 +2,7 @@
 
 import cli
 import io
+import json
 import system
 import ./description
 import ./network { Network }
@@ -13,10 +14,11 @@ data Options {
   network: cli.File,  // the network, in JSON
   leak: Text,         // the pipe that's leaking
   stuck: List<Text>,  // a valve that the crew found stuck open
+  as_json: Bool,      // print the plan as JSON
 }
 
 Options is cli.Cli {
-  network as "NETWORK", leak as "PIPE", stuck as "-s --stuck VALVE"
+  network as "NETWORK", leak as "PIPE", stuck as "-s --stuck VALVE", as_json as "--json"
 }
 
 const exit_isolated: u8 = 0
@@ -37,7 +39,8 @@ fn report_error(exit_code: u8, message: Str) -> u8 {
 fn main() -> u8 {
   options = cli.read<Options>("isolate") catch e { return cli.report(e) }
   plan = make_plan(options) catch e { return report_error(exit_bad_input, "{e}") }
-  io.write_stdout(report.text(plan)) catch e {
+  output = if options.as_json { json.encode(plan) + "\n" } else { report.text(plan) }
+  io.write_stdout(output) catch e {
     return report_error(exit_output_lost, "the plan is incomplete: {e}")
   }
 

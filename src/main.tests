@@ -48,6 +48,19 @@ test "a leak that can't be isolated exits with 1" with scenarios {
   })
 }
 
+test "either outcome can be printed as JSON" with scenarios {
+  isolated = `{"leak":"north","segment":{"pipes":["north"],"junctions":[],"stuck_valves":[]},`
+    + `"outcome":{"status":"isolated","close":["V2","V3"],"losing_supply":["bakery"],`
+    + `"already_dry":[]}}`
+  impossible = `{"leak":"trunk","segment":{"pipes":["trunk"],"junctions":["A"],"stuck_valves":[]},`
+    + `"outcome":{"status":"impossible","sources":["reservoir"]}}`
+  with_village(() => {
+    expect run_command("village north --json") == CommandResult { stdout: "{isolated}\n" }
+    expect run_command("village trunk --json")
+      == CommandResult { exit_code: 1, stdout: "{impossible}\n" }
+  })
+}
+
 test "bad input exits with 2, and prints no plan" with scenarios {
   with_village(() => {
     expect run_command("village nroth") == refused(`there's no pipe named "nroth"`)

@@ -1,5 +1,7 @@
 // What to do about a leak. Each list holds names, in the order that the description has them.
 
+import json { Json }
+
 pub data Plan { leak: Text, segment: Segment, outcome: Outcome }
 
 // All that can be reached from the leak without passing a working or a closed valve.
@@ -15,3 +17,6 @@ pub data Shutdown {
 
 // No working valve lies between these sources and the leak.
 pub data Unstoppable { sources: List<Text> }
+
+Plan is Json
+Outcome is Json { tag = :member("status") }
