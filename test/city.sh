@@ -1,0 +1,40 @@
+#!/bin/sh
+# Runs the built program on a city: one main of 200,000 pipes with a valve and a customer on each,
+# and a second reservoir behind a closed valve at the far end.
+set -eu
+
+pipes=200000
+awk -v n=$pipes 'BEGIN {
+  printf "{\"junctions\": [\"J0\""
+  for (i = 1; i <= n; i++) printf ",\"J%d\"", i
+  printf "],\n\"pipes\": ["
+  for (i = 1; i <= n; i++)
+    printf "%s{\"id\":\"P%d\",\"from\":\"J%d\",\"to\":\"J%d\"}\n", (i > 1 ? "," : ""), i, i - 1, i
+  printf "],\n\"valves\": [{\"id\":\"tie\",\"pipe\":\"P%d\",\"junction\":\"J%d\",", n, n
+  printf "\"state\":\"closed\"}"
+  for (i = 1; i <= n; i++) printf ",{\"id\":\"V%d\",\"pipe\":\"P%d\",\"junction\":\"J%d\"}\n", i, i, i - 1
+  printf "],\n\"sources\": [{\"id\":\"east\",\"junction\":\"J0\"},"
+  printf "{\"id\":\"west\",\"junction\":\"J%d\"}],\n\"customers\": [", n
+  for (i = 1; i <= n; i++) printf "%s{\"id\":\"C%d\",\"pipes\":[\"P%d\"]}\n", (i > 1 ? "," : ""), i, i
+  print "]}"
+}' > city.json
+
+# Prints the lines of one of the plan's sections.
+section() { sed -n "/^$1/,/^\$/s/^  //p" plan; }
+
+# Everyone from the leak to the far end loses supply.
+"$PROGRAM" city.json P10 > plan
+test "$(section 'Valves to close' | paste -sd ' ' -)" = 'V10 V11'
+section 'Customers who lose supply' > listed
+seq -f 'C%.0f' 10 $pipes | cmp - listed
+
+# With the tie open, the second reservoir feeds everyone beyond the segment.
+"$PROGRAM" city.json P10 --stuck tie --stuck V11 > plan
+test "$(section 'Valves to close' | paste -sd ' ' -)" = 'V10 V12'
+test "$(section 'Customers who lose supply' | paste -sd ' ' -)" = 'C10 C11'
+
+# Nothing else lies between the first pipe and its reservoir.
+code=0
+"$PROGRAM" city.json P1 --stuck V1 > plan || code=$?
+test $code = 1
+test "$(section 'Sources')" = east
