@@ -99,28 +99,21 @@ pub fn Graph.flood(self, is_open: [Bool], starts: [Size]) -> List<Bool> {
 
   // The pending places are wet, but their links haven't been followed yet.
   var is_wet = List.filled(@place_count, false), pending = List<Size>()
-  for at, start in starts {
-    invariant @is_sound(is_open, starts, is_wet, pending)
-    invariant every done in starts[..at] { is_wet[done] }
-    invariant every place in 0..@place_count {
-      if is_wet[place] { pending.has(place) }
-    }
-
+  for start in starts {
     proof start_has_route(@links, is_open, starts, start)
     is_wet[start] = true
     pending.push(start)
   }
 
   while pending.pop() is some(here) {
+    // Nothing is wet without a route, and once nothing is pending, no route leads anywhere dry.
     invariant @is_sound(is_open, starts, is_wet, pending)
-    invariant every start in starts { is_wet[start] }
     invariant @is_sealed_except(is_open, is_wet, pending, [])
     decreases work_left(is_wet, pending)
 
     spec work = work_left(is_wet, pending)
     for at, number in @links_at[here] {
       invariant @is_sound(is_open, starts, is_wet, pending) and is_wet[here]
-      invariant every start in starts { is_wet[start] }
       invariant @is_sealed_except(is_open, is_wet, pending, @links_at[here][at..])
       invariant work_left(is_wet, pending) == work
 

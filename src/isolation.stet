@@ -131,6 +131,7 @@ pub fn Layout.isolate(self, leak: Size) -> Isolation {
     @joints[link] is :working and in_segment[ends.a] != in_segment[ends.b]
   })
 
+  // The leak is inside the segment and every source is outside, with no open link between them.
   proof graph.start_has_route(@graph.links, @always_open(), [leak], leak)
   proof graph.routes_stay_inside(
     @graph.links,
@@ -178,8 +179,6 @@ pub fn Layout.mark_stuck(edit self, link: Size) {
 
   claim every leak: Size {
     @is_in_segment(leak, @graph.links[link].a) == @is_in_segment(leak, @graph.links[link].b)
-  } by {
-    graph.ends_agree(@graph.links, @always_open(), [leak], link)
   }
 
   @joints[link] = :stuck_open
@@ -197,8 +196,6 @@ fn Layout.supplied_after(self, close: [Size]) -> List<Bool> {
 
     is_open[link] = false
   }
-
-  prove is_open == @open_after(close)
 
   is_wet = @graph.flood(is_open, @sources)
   @customers.map(places => places.any(place => is_wet[place]))

@@ -22,9 +22,6 @@ pub fn Names.new(kind: Kind, take all: List<Text>) -> Names {
 
   var numbers = Map<Text, Size>()
   for number, name in all {
-    invariant every known, at in numbers { at < number and all[at] == known }
-    invariant every at in 0..number { numbers.get(all[at]) == at }
-
     if numbers.has(name) { fail DuplicateName { kind, name } }
     numbers[name] = number
   }

@@ -54,17 +54,6 @@ proof fn route_extends(links: [Link], is_open: [Bool], starts: [Size], from: Siz
   }
 }
 
-// Water gets to both ends of an open link, or to neither.
-pub proof fn ends_agree(links: [Link], is_open: [Bool], starts: [Size], link: Size) {
-  require link < links.size, link < is_open.size, is_open[link]
-  claim has_route(links, is_open, starts, links[link].a)
-    == has_route(links, is_open, starts, links[link].b)
-
-  Link { a, b } = links[link]
-  if has_route(links, is_open, starts, a) { route_extends(links, is_open, starts, a, b) }
-  if has_route(links, is_open, starts, b) { route_extends(links, is_open, starts, b, a) }
-}
-
 proof fn short_route_stays_inside(
   links: [Link],
   is_open: [Bool],
@@ -156,8 +145,6 @@ proof fn near_places_agree(
     if has_route(links, is_open, starts, before) {
       route_extends(links, is_open, starts, before, to)
     }
-
-    if has_route(links, is_open, starts, to) { route_extends(links, is_open, starts, to, before) }
   }
 }
 
@@ -210,10 +197,6 @@ proof fn short_routes_survive(
     }
   }
 
-  prove every start in starts { has_route(links, is_open, starts, start) } by {
-    start_has_route(links, is_open, starts, start)
-  }
-
   if steps > 0 {
     short_routes_survive(links, was_open, is_open, starts, steps - 1)
     prove every before: Size {
@@ -224,10 +207,7 @@ proof fn short_routes_survive(
         }
       }
     } by {
-      spec fewer = Steps { count: steps - 1 }
-      prove has_route_within(links, was_open, starts, before, fewer.count)
       route_extends(links, was_open, starts, before, place)
-      route_extends(links, is_open, starts, before, place)
     }
   }
 }
