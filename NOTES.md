@@ -21,4 +21,18 @@
 4. I'm only sent to valves on the segment's edge, and never to one that's stuck or already closed.
 5. Everyone who loses supply is on the list, however far away, and nobody who's still fed is.
 6. Nobody loses supply whom another choice of valves could have spared.
-7. A mistake in a name is refused, and never turns into a plan for some other network.
+7. A name that matches nothing, or that two parts of one kind share, is refused and never guessed at.
+
+## Other rules
+
+- A valve with the segment on both sides, such as one with a bypass, isn't listed.
+- A closed valve is never opened to bring in another feed, and a source can only be shut off by a
+  valve. So give a pump or a tank's outlet a valve if it can be stopped.
+- Water doesn't pass through a customer from one connection to another.
+- Names are matched exactly. Two parts of one kind can't share a name, but a pipe and a junction can.
+- A description is refused if it has an unknown name or field, a missing list, a customer with no
+  connection, or two valves on one end of a pipe. Only the first fault is reported.
+- A pipe may loop back to its own junction, and can then have two valves there.
+- The customers who already had no supply are all of those in the network, near the leak or not.
+- Every list in a plan is in the description's order.
+- In the printed plan, a control character in a name is shown as U+FFFD. The JSON has exact names.
