@@ -1,6 +1,9 @@
 // A network as an engineer writes it down, with a name for each part. It hasn't been checked yet.
 
 import json { Json }
+import ./names { Kind, are_distinct }
+
+part validity
 
 pub data Description {
   junctions: List<Text>,  // wherever pipes meet or end

@@ -13,15 +13,34 @@ UnknownName is Shown {
   fn text(self) -> Text { "there's no {@kind.name} named \"{@name}\"" }
 }
 
-pub type Names { kind: Kind, pub readonly all: List<Text>, numbers: Map<Text, Size> }
+// No name is in the list twice.
+pub spec fn are_distinct(names: [Text]) -> Bool {
+  every j in 0..names.size {
+    every i in 0..j { names[i] != names[j] }
+  }
+}
+
+pub spec fn is_repeated(names: [Text], name: Text) -> Bool {
+  any j in 0..names.size {
+    any i in 0..j { names[i] == name and names[j] == name }
+  }
+}
+
+pub type Names { pub readonly kind: Kind, pub readonly all: List<Text>, numbers: Map<Text, Size> }
   claim every name, number in @numbers { number < @all.size and @all[number] == name }
   claim every number, name in @all { @numbers.get(name) == number }
 
 pub fn Names.new(kind: Kind, take all: List<Text>) -> Names {
-  claim if succeeds { result.all == old all }
+  // The names are refused only if two are the same, and the refusal gives that name.
+  claim succeeds == are_distinct(old all)
+  claim if succeeds { result.kind == kind and result.all == old all }
+  claim if fails DuplicateName(twice) { twice.kind == kind and is_repeated(old all, twice.name) }
 
   var numbers = Map<Text, Size>()
   for number, name in all {
+    invariant every known, at in numbers { at < number and all[at] == known }
+    invariant every i in 0..number { numbers.get(all[i]) == i }
+
     if numbers.has(name) { fail DuplicateName { kind, name } }
     numbers[name] = number
   }
@@ -33,6 +52,7 @@ pub fn Names.number_of(self, name: Str) -> Size {
   // A name finds the one part that has it, or is refused.
   claim succeeds == @all.any(each => each == name)
   claim if succeeds { result < @all.size and @all[result] == name }
+  claim if fails UnknownName(unknown) { unknown.kind == @kind and unknown.name == name }
 
   @numbers.get(name) else fail UnknownName { kind: @kind, name }
 }

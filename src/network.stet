@@ -1,10 +1,12 @@
 // The library: checks a description of a network, and plans the shutdown for a leak in it.
 
-import ./description { Customer, Description, Valve, ValveState }
+import ./description { Customer, Description, Valve, ValveState, covers }
 import ./graph { Graph, Link }
 import ./isolation { Joint, Layout }
-import ./names { Kind, Names, UnknownName }
+import ./names { DuplicateName, Kind, Names, UnknownName, is_repeated }
 import ./plan { Plan, Segment, Shutdown, Unstoppable }
+
+part proofs/network
 
 pub type Network {
   layout: Layout,
@@ -45,6 +47,11 @@ fn Places.junction(self, name: Str) -> Size { @pipes.all.size + @junctions.numbe
 fn ends_of(pipe: Size) -> List<Size> { [2 * pipe, 2 * pipe + 1] }
 
 pub fn Network.new(description: Description) -> Network {
+  // A description is accepted exactly if it's valid, and a refusal names a part that's at fault.
+  claim succeeds == description.is_valid()
+  claim if fails DuplicateName(twice) { is_repeated(description.names(twice.kind), twice.name) }
+  claim if fails BadPart(bad) { description.has_misfit(bad.kind, bad.name) }
+
   places = Places {
     pipes: Names(:pipe, description.pipes.map(pipe => pipe.id)),
     junctions: Names(:junction, description.junctions),
@@ -54,29 +61,13 @@ pub fn Network.new(description: Description) -> Network {
   sources = Names(:source, description.sources.map(source => source.id))
   customers = Names(:customer, description.customers.map(customer => customer.id))
 
-  var links = List<Link>()
-  for number, pipe in description.pipes {
-    for end in [pipe.from, pipe.to] {
-      links.push(Link { a: number, b: in_part(:pipe, pipe.id, () => places.junction(end)) })
-    }
-  }
-
-  var joints = List.filled(links.size, Joint.no_valve)
-  var valve_on = List<Size?>.filled(links.size, none), link_of = List<Size>()
-  for number, valve in description.valves {
-    link = free_end_for(valve, places, links, joints)
-    joints[link] = joint_for(valve.state)
-    valve_on[link] = number
-    link_of.push(link)
-  }
-
+  links = link_pipes(description, places)
+  Fittings { joints, valve_on, link_of } = fit_valves(description, places, links)
   layout = Layout {
     graph: Graph(places.count(), links),
     joints,
-    sources: description.sources.map(
-      source => in_part(:source, source.id, () => places.junction(source.junction))
-    ),
-    customers: description.customers.map(customer => connections_of(customer, places)),
+    sources: place_sources(description, places),
+    customers: connect_customers(description, places),
   }
 
   Network { layout, places, valves, sources, customers, valve_on, link_of }
@@ -127,6 +118,61 @@ fn in_part(kind: Kind, name: Str, look_up: fn() -> Size fails UnknownName) -> Si
   look_up() catch unknown { fail BadPart { kind, name, fault: :unknown(unknown) } }
 }
 
+fn link_pipes(description: Description, places: Places) -> List<Link> {
+  proved require places.are_from(description)
+  claim if succeeds { are_links_of(description, result) }
+  claim if succeeds {
+    every pipe in description.pipes { description.pipe_fits(pipe) }
+  }
+
+  claim if fails BadPart(bad) { description.has_misfit(bad.kind, bad.name) }
+
+  var links = List<Link>()
+  for number, pipe in description.pipes {
+    invariant links.size == 2 * number
+    invariant every link in 0..links.size { is_link_of(description, link, links[link]) }
+    invariant every i in 0..number { description.pipe_fits(description.pipes[i]) }
+
+    for end in [pipe.from, pipe.to] {
+      links.push(Link { a: number, b: in_part(:pipe, pipe.id, () => places.junction(end)) })
+    }
+  }
+
+  links
+}
+
+// Where the valves are.
+type Fittings { joints: List<Joint>, valve_on: List<Size?>, link_of: List<Size> }
+
+fn fit_valves(description: Description, places: Places, links: [Link]) -> Fittings {
+  proved require places.are_from(description), are_links_of(description, links)
+  claim if succeeds { result.link_of.size == description.valves.size }
+  claim if succeeds {
+    are_fitted(description, result.joints, result.valve_on, result.link_of)
+  }
+
+  claim if succeeds {
+    every number in 0..description.valves.size { description.valve_fits(number) }
+  }
+
+  claim if fails BadPart(bad) { description.has_misfit(bad.kind, bad.name) }
+
+  var joints = List.filled(links.size, Joint.no_valve)
+  var valve_on = List<Size?>.filled(links.size, none), link_of = List<Size>()
+  for number, valve in description.valves {
+    invariant link_of.size == number and are_fitted(description, joints, valve_on, link_of)
+    invariant every earlier in 0..number { description.valve_fits(earlier) }
+
+    proof fits_if_an_end_is_free(description, joints, valve_on, link_of)
+    link = free_end_for(valve, places, links, joints)
+    joints[link] = joint_for(valve.state)
+    valve_on[link] = number
+    link_of.push(link)
+  }
+
+  Fittings { joints, valve_on, link_of }
+}
+
 // A pipe that loops back to its junction has both ends there, and so has room for two valves.
 fn free_end_for(valve: Valve, places: Places, links: [Link], joints: [Joint]) -> Size {
   pipe = in_part(:valve, valve.id, () => places.pipe(valve.pipe))
@@ -144,6 +190,30 @@ table joint_for(state: ValveState) -> Joint {
   :open       => :working
   :closed     => :closed
   :stuck_open => :stuck_open
+}
+
+fn place_sources(description: Description, places: Places) -> List<Size> {
+  proved require places.are_from(description)
+  claim if succeeds {
+    every source in description.sources { description.source_fits(source) }
+  }
+
+  claim if fails BadPart(bad) { description.has_misfit(bad.kind, bad.name) }
+
+  description.sources.map(
+    source => in_part(:source, source.id, () => places.junction(source.junction))
+  )
+}
+
+fn connect_customers(description: Description, places: Places) -> List<List<Size>> {
+  proved require places.are_from(description)
+  claim if succeeds {
+    every each in description.customers { description.customer_fits(each) }
+  }
+
+  claim if fails BadPart(bad) { description.has_misfit(bad.kind, bad.name) }
+
+  description.customers.map(customer => connections_of(customer, places))
 }
 
 // A customer with no connection is refused, since no plan could ever warn them.
