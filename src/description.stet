@@ -26,6 +26,18 @@ pub data Source { id: Text, junction: Text }
 // A customer has a connection to each of these, and has supply while any of them is fed.
 pub data Customer { id: Text, pipes: List<Text> = [], junctions: List<Text> = [] }
 
+// The same network, with the named valve stuck open.
+pub spec fn Description.with_stuck(self, name: Str) -> Description {
+  Description {
+    ..self,
+    valves: @valves.map(valve => if valve.id == name {
+      Valve { ..valve, state: :stuck_open }
+    } else {
+      valve
+    }),
+  }
+}
+
 Description is Json
 
 // An unknown field is refused, since a misspelled "state" would leave a closed valve open.

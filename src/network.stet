@@ -9,6 +9,8 @@ import ./plan { Plan, Segment, Shutdown, Unstoppable }
 part proofs/network
 
 pub type Network {
+  // What it was built from, with the crew's reports since. Only claims read it, so it isn't stored.
+  pub readonly description: ProofOnly<Description>,
   layout: Layout,
   places: Places,
   valves: Names,
@@ -17,6 +19,17 @@ pub type Network {
   valve_on: List<Size?>,  // for each link
   link_of: List<Size>,    // for each valve
 }
+  // The numbered layout is always the described network.
+  claim @places.are_from(@description)
+  claim @valves.all == @description.names(:valve)
+  claim @sources.all == @description.names(:source)
+  claim @customers.all == @description.names(:customer)
+  claim @layout.graph.place_count == @description.pipes.size + @description.junctions.size
+  claim are_links_of(@description, @layout.graph.links)
+  claim @link_of.size == @description.valves.size
+  claim are_fitted(@description, @layout.joints, @valve_on, @link_of)
+  claim are_sources_of(@description, @layout.sources)
+  claim are_customers_of(@description, @layout.customers)
 
 // A part of the description that doesn't fit with the rest.
 pub data BadPart { kind: Kind, name: Text, fault: Fault }
@@ -49,6 +62,7 @@ fn ends_of(pipe: Size) -> List<Size> { [2 * pipe, 2 * pipe + 1] }
 pub fn Network.new(description: Description) -> Network {
   // A description is accepted exactly if it's valid, and a refusal names a part that's at fault.
   claim succeeds == description.is_valid()
+  claim if succeeds { result.description == description }
   claim if fails DuplicateName(twice) { is_repeated(description.names(twice.kind), twice.name) }
   claim if fails BadPart(bad) { description.has_misfit(bad.kind, bad.name) }
 
@@ -70,13 +84,28 @@ pub fn Network.new(description: Description) -> Network {
     customers: connect_customers(description, places),
   }
 
-  Network { layout, places, valves, sources, customers, valve_on, link_of }
+  Network {
+    description: proof_only(description),
+    layout,
+    places,
+    valves,
+    sources,
+    customers,
+    valve_on,
+    link_of,
+  }
 }
 
 // Records that the crew found the named valve stuck open, for every later plan. The crew is
 // believed even if the description says that the valve is closed.
 pub fn Network.report_stuck(edit self, valve: Str) {
+  // A report is taken for any valve that there is, and changes just that valve.
+  claim succeeds == (old @description).valves.any(each => each.id == valve)
+  claim if succeeds { @description == (old @description).with_stuck(valve) }
+  claim if fails { identical(self, old self) }
+
   @layout.mark_stuck(@link_of[@valves.number_of(valve)])
+  @description = proof_only(@description.with_stuck(valve))
 }
 
 // Plans the shutdown for a leak in the named pipe.
@@ -194,6 +223,7 @@ table joint_for(state: ValveState) -> Joint {
 
 fn place_sources(description: Description, places: Places) -> List<Size> {
   proved require places.are_from(description)
+  claim if succeeds { are_sources_of(description, result) }
   claim if succeeds {
     every source in description.sources { description.source_fits(source) }
   }
@@ -207,6 +237,7 @@ fn place_sources(description: Description, places: Places) -> List<Size> {
 
 fn connect_customers(description: Description, places: Places) -> List<List<Size>> {
   proved require places.are_from(description)
+  claim if succeeds { are_customers_of(description, result) }
   claim if succeeds {
     every each in description.customers { description.customer_fits(each) }
   }

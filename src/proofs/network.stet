@@ -57,6 +57,34 @@ spec fn are_fitted(
     }
 }
 
+spec fn is_pipe_at(description: Description, place: Int, name: Text) -> Bool {
+  description.pipes.get(place) is some(pipe) and pipe.id == name
+}
+
+spec fn is_junction_at(description: Description, place: Int, name: Text) -> Bool {
+  description.junctions.get(place - description.pipes.size) == name
+}
+
+spec fn are_sources_of(description: Description, places: [Size]) -> Bool {
+  places.size == description.sources.size and every i, source in description.sources {
+    is_junction_at(description, places[i], source.junction)
+  }
+}
+
+spec fn are_connections_of(description: Description, customer: Customer, places: [Size]) -> Bool {
+  places.size == customer.pipes.size + customer.junctions.size
+    and (every i, name in customer.pipes { is_pipe_at(description, places[i], name) })
+    and every i, name in customer.junctions {
+      is_junction_at(description, places[customer.pipes.size + i], name)
+    }
+}
+
+spec fn are_customers_of(description: Description, places: [List<Size>]) -> Bool {
+  places.size == description.customers.size and every i, customer in description.customers {
+    are_connections_of(description, customer, places[i])
+  }
+}
+
 spec fn is_free_for(description: Description, joints: [Joint], link: Int, valve: Valve) -> Bool {
   joints.get(link) == :no_valve and is_end(description, link, valve.pipe, valve.junction)
 }
