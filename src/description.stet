@@ -1,9 +1,11 @@
 // A network as an engineer writes it down, with a name for each part. It hasn't been checked yet.
 
 import json { Json }
+import ./graph { Steps }
 import ./names { Kind, are_distinct }
+import ./plan { Segment }
 
-part validity
+part supply, validity
 
 pub data Description {
   junctions: List<Text>,  // wherever pipes meet or end

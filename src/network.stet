@@ -1,12 +1,12 @@
 // The library: checks a description of a network, and plans the shutdown for a leak in it.
 
-import ./description { Customer, Description, Valve, ValveState, covers }
+import ./description { Customer, Description, Part, Valve, ValveState, covers }
 import ./graph { Graph, Link }
-import ./isolation { Joint, Layout }
+import ./isolation { Joint, Layout, lists }
 import ./names { DuplicateName, Kind, Names, UnknownName, is_repeated }
 import ./plan { Plan, Segment, Shutdown, Unstoppable }
 
-part proofs/network
+part proofs/lists, proofs/network, proofs/routes
 
 pub type Network {
   // What it was built from, with the crew's reports since. Only claims read it, so it isn't stored.
@@ -110,13 +110,23 @@ pub fn Network.report_stuck(edit self, valve: Str) {
 
 // Plans the shutdown for a leak in the named pipe.
 pub fn Network.plan(self, leak: Str) -> Plan {
-  found = @layout.isolate(@places.pipe(leak))
+  // There's a plan for a leak in any pipe that there is.
+  claim succeeds == @description.has_pipe(leak)
+  claim if succeeds { result.leak == leak }
+
+  // The segment is all that no valve can part from the leak.
+  claim if succeeds { @description.is_segment_of(leak, result.segment) }
+
+  place = @places.pipe(leak)
+  found = @layout.isolate(place)
+  proof @segments_agree(place, leak)
+  proof if found.outcome is :isolated(shutdown) { ascending_pairs(shutdown.close) }
   Plan {
     leak,
-    segment: @name_segment(found.segment),
+    segment: @name_segment(leak, found.segment),
     outcome: match found.outcome {
       :isolated(shutdown) => :isolated(Shutdown {
-        close: @valves_on(shutdown.close),
+        close: @valves.of_numbers(@valves_on(shutdown.close)),
         losing_supply: @customers.of_numbers(shutdown.losing_supply),
         already_dry: @customers.of_numbers(shutdown.already_dry),
       })
@@ -125,21 +135,75 @@ pub fn Network.plan(self, leak: Str) -> Plan {
   }
 }
 
-fn Network.name_segment(self, places: [Size]) -> Segment {
+fn Network.name_segment(self, _leak: Str, places: [Size]) -> Segment {
+  proved require lists(
+    places,
+    @layout.graph.place_count,
+    place => @description.is_in_segment(_leak, @part_at(place)),
+  )
+  claim @description.is_segment_of(_leak, result)
+
   pipe_count = @places.pipes.all.size
   pipes = places.filter(place => place < pipe_count)
   junctions = places.filter(place => place >= pipe_count).map(place => Size(place - pipe_count))
-  ends = pipes.flat_map(pipe => ends_of(pipe))
+  proof ascending_pairs(places)
+  stuck = @stuck_valves_on(pipes)
+
+  prove every i, valve in @description.valves {
+    @part_at(@link_of[i] / 2) == :pipe(valve.pipe)
+      and pipes.has(@link_of[i] / 2) == @description.is_in_segment(_leak, :pipe(valve.pipe))
+  }
+
+  proof picks(
+    @description.pipes,
+    pipes,
+    pipe => @description.is_in_segment(_leak, :pipe(pipe.id)),
+    pipe => pipe.id,
+    @places.pipes.all,
+  )
+  proof picks(
+    @description.junctions,
+    junctions,
+    name => @description.is_in_segment(_leak, :junction(name)),
+    name => name,
+    @places.junctions.all,
+  )
+  proof picks(
+    @description.valves,
+    stuck,
+    valve => valve.state is :stuck_open and @description.is_in_segment(_leak, :pipe(valve.pipe)),
+    valve => valve.id,
+    @valves.all,
+  )
   Segment {
     pipes: @places.pipes.of_numbers(pipes),
     junctions: @places.junctions.of_numbers(junctions),
-    stuck_valves: @valves_on(ends.filter(link => @layout.joints[link] is :stuck_open)),
+    stuck_valves: @valves.of_numbers(stuck),
   }
 }
 
-fn Network.valves_on(self, links: [Size]) -> List<Text> {
+fn Network.stuck_valves_on(self, pipes: [Size]) -> List<Size> {
+  proved require is_ascending(pipes), every pipe in pipes { pipe < @description.pipes.size }
+  claim is_ascending(result) and every valve in result { valve < @link_of.size }
+  claim every i, valve in @description.valves {
+    result.has(i) == (valve.state is :stuck_open and pipes.has(@link_of[i] / 2))
+  }
+
+  ends = pipes.flat_map(pipe => ends_of(pipe))
+  proof ends_of_pipes(pipes, ends)
+  @valves_on(ends.filter(link => @layout.joints[link] is :stuck_open))
+}
+
+// Returns the numbers of the valves on these links, in the description's order.
+fn Network.valves_on(self, links: [Size]) -> List<Size> {
+  proved require is_ascending(links)
+  proved require every link in links { link < @valve_on.size and @valve_on[link] is not none }
+  claim is_ascending(result) and every valve in result { valve < @link_of.size }
+  claim every valve, link in @link_of { result.has(valve) == links.has(link) }
+
   valves = links.map(link => @valve_on[link] else panic("a plan only names links that have valves"))
-  @valves.of_numbers(valves.sorted())
+  proof permutation_distinct(valves.sorted(), valves, valve => valve)
+  valves.sorted()
 }
 
 // Looks up a name that a part mentions, and blames that part if there's no such name.

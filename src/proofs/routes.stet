@@ -1,0 +1,160 @@
+// A route between two numbered places is a route between the parts that have those numbers.
+part of network
+
+spec fn Network.part_at(self, place: Int) -> Part {
+  if @description.pipes.get(place) is some(pipe) { return :pipe(pipe.id) }
+  :junction(@description.junctions.get(place - @description.pipes.size) else "")
+}
+
+// A link is open unless it has a valve that's shut once the crew has tried to close these.
+spec fn Network.are_open_after(self, is_open: [Bool], close: [Text]) -> Bool {
+  is_open.size == @valve_on.size and every link in 0..is_open.size {
+    is_open[link] != has_chosen(
+      @valve_on,
+      link,
+      i => @description.valves.get(i) is some(valve) and valve.is_shut(close),
+    )
+  }
+}
+
+spec fn Network.are_parts_at(self, parts: [Part], places: [Size]) -> Bool {
+  parts.size == places.size and every i, place in places {
+    place < @layout.graph.place_count and parts[i] == @part_at(place)
+  }
+}
+
+proof fn Network.parts_differ(self, a: Size, b: Size) {
+  require a < @layout.graph.place_count, b < @layout.graph.place_count
+  claim (@part_at(a) == @part_at(b)) == (a == b)
+}
+
+// A pipe is open to a junction by name if either of its links leads there and is open.
+proof fn Network.open_ends_agree(self, is_open: [Bool], close: [Text], at: Size, junction: Text) {
+  require @are_open_after(is_open, close), at < @description.pipes.size
+  claim @description.is_open_to(@description.pipes[at], junction, close)
+    == ((@description.pipes[at].from == junction and is_open[2 * at])
+      or (@description.pipes[at].to == junction and is_open[2 * at + 1]))
+
+  if @description.pipes[at].ends_at(junction) {
+    covered_ends(
+      @description,
+      @layout.joints,
+      @valve_on,
+      @link_of,
+      at,
+      junction,
+      i => @description.valves.get(i) is some(valve) and valve.is_shut(close),
+    )
+  }
+}
+
+proof fn Network.step_by_name(self, is_open: [Bool], close: [Text], from: Size, to: Size) {
+  require @are_open_after(is_open, close), graph.is_step(@layout.graph.links, is_open, from, to)
+  claim from < @layout.graph.place_count
+  claim @description.is_step(@part_at(from), @part_at(to), close)
+
+  spec junction = @description.junctions[max(from, to) - @description.pipes.size]
+  @open_ends_agree(is_open, close, min(from, to), junction)
+}
+
+proof fn Network.step_by_number(self, is_open: [Bool], close: [Text], from: Part, to: Size) {
+  require @are_open_after(is_open, close), to < @layout.graph.place_count
+  require @description.is_step(from, @part_at(to), close)
+  claim any place: Size {
+    place < @layout.graph.place_count
+      and @part_at(place) == from
+      and graph.is_step(@layout.graph.links, is_open, place, to)
+  }
+
+  prove every at, pipe in @description.pipes {
+    every junction: Text {
+      if @description.is_open_to(pipe, junction, close) {
+        any link in 0..is_open.size {
+          is_open[link]
+            and @layout.graph.links[link].a == at
+            and @part_at(@layout.graph.links[link].b) == :junction(junction)
+        }
+      }
+    }
+  } by {
+    @open_ends_agree(is_open, close, at, junction)
+  }
+
+  prove every place: Size {
+    if place < @layout.graph.place_count and @part_at(place) == @part_at(to) { place == to }
+  } by {
+    @parts_differ(place, to)
+  }
+}
+
+proof fn Network.short_routes_agree(
+  self,
+  is_open: [Bool],
+  close: [Text],
+  starts: [Size],
+  parts: [Part],
+  to: Size,
+  steps: Int,
+) {
+  require @are_open_after(is_open, close), @are_parts_at(parts, starts)
+  require to < @layout.graph.place_count
+  decreases max(steps, 0)
+  claim graph.has_route_within(@layout.graph.links, is_open, starts, to, steps)
+    == @description.has_route_within(parts, @part_at(to), close, steps)
+
+  prove every i, start in starts { (parts[i] == @part_at(to)) == (start == to) } by {
+    @parts_differ(start, to)
+  }
+
+  if steps > 0 {
+    prove every before: Size {
+      if graph.is_step(@layout.graph.links, is_open, before, to) {
+        @description.is_step(@part_at(before), @part_at(to), close)
+          and graph.has_route_within(@layout.graph.links, is_open, starts, before, steps - 1)
+            == @description.has_route_within(parts, @part_at(before), close, steps - 1)
+      }
+    } by {
+      @step_by_name(is_open, close, before, to)
+      @short_routes_agree(is_open, close, starts, parts, before, steps - 1)
+    }
+
+    prove every before: Part {
+      if @description.is_step(before, @part_at(to), close)
+          and @description.has_route_within(parts, before, close, steps - 1) {
+        graph.has_route_within(@layout.graph.links, is_open, starts, to, steps)
+      }
+    } by {
+      @step_by_number(is_open, close, before, to)
+    }
+  }
+}
+
+proof fn Network.routes_agree(
+  self,
+  is_open: [Bool],
+  close: [Text],
+  starts: [Size],
+  parts: [Part],
+  to: Size,
+) {
+  require @are_open_after(is_open, close), @are_parts_at(parts, starts)
+  require to < @layout.graph.place_count
+  claim graph.has_route(@layout.graph.links, is_open, starts, to)
+    == @description.has_route(parts, @part_at(to), close)
+
+  prove every steps: graph.Steps {
+    graph.has_route_within(@layout.graph.links, is_open, starts, to, steps.count)
+      == @description.has_route_within(parts, @part_at(to), close, steps.count)
+  } by {
+    @short_routes_agree(is_open, close, starts, parts, to, steps.count)
+  }
+}
+
+proof fn Network.segments_agree(self, leak: Size, name: Text) {
+  require is_pipe_at(@description, leak, name)
+  claim every place in 0..@layout.graph.place_count {
+    @layout.is_in_segment(leak, place) == @description.is_in_segment(name, @part_at(place))
+  } by {
+    @routes_agree(@layout.always_open(), @description.names(:valve), [leak], [:pipe(name)], place)
+  }
+}

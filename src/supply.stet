@@ -1,0 +1,88 @@
+// Says where water gets to in a described network, by names alone. The claims about a plan are
+// written in these terms, so nothing here knows how the planner numbers things.
+part of description
+
+pub type Part = pipe(Text) | junction(Text)
+
+// Whether this valve stops water once the crew has tried to close the named ones.
+pub spec fn Valve.is_shut(self, close: [Text]) -> Bool {
+  match @state {
+    :open => close.has(@id)
+    :closed => true
+    :stuck_open => false
+  }
+}
+
+// The pipe has an end at this junction, with no shut valve on it.
+pub spec fn Description.is_open_to(self, pipe: Pipe, junction: Text, close: [Text]) -> Bool {
+  pipe.ends_at(junction)
+    and not covers(
+      @valves,
+      pipe,
+      junction,
+      i => @valves.get(i) is some(valve) and valve.is_shut(close),
+    )
+}
+
+// Water can go straight from one part to the other.
+pub spec fn Description.is_step(self, from: Part, to: Part, close: [Text]) -> Bool {
+  match (from, to) {
+    (:pipe(name), :junction(junction)) | (:junction(junction), :pipe(name)) => any pipe in @pipes {
+      pipe.id == name and @is_open_to(pipe, junction, close)
+    }
+    else => false
+  }
+}
+
+pub spec fn Description.has_route_within(
+  self,
+  starts: [Part],
+  to: Part,
+  close: [Text],
+  steps: Int,
+) -> Bool {
+  decreases max(steps, 0)
+
+  if starts.has(to) { return true }
+  steps > 0 and any before: Part {
+    @is_step(before, to, close) and @has_route_within(starts, before, close, steps - 1)
+  }
+}
+
+// A route leads from one of the starts to this part, once the crew has tried to close these valves.
+pub spec fn Description.has_route(self, starts: [Part], to: Part, close: [Text]) -> Bool {
+  opaque
+  any steps: Steps { @has_route_within(starts, to, close, steps.count) }
+}
+
+// A route leads from a source to this part.
+pub spec fn Description.is_fed(self, part: Part, close: [Text]) -> Bool {
+  @has_route(@sources.map(source => Part.junction(source.junction)), part, close)
+}
+
+// At least one of the customer's connections is fed.
+pub spec fn Description.has_supply(self, customer: Customer, close: [Text]) -> Bool {
+  (any name in customer.pipes { @is_fed(:pipe(name), close) })
+    or any name in customer.junctions { @is_fed(:junction(name), close) }
+}
+
+// A route would lead from the leak to this part even if the crew tried to close every valve.
+pub spec fn Description.is_in_segment(self, leak: Text, part: Part) -> Bool {
+  @has_route([:pipe(leak)], part, @names(:valve))
+}
+
+// The valve works, and has the segment on just one side of it.
+pub spec fn Description.is_edge_valve(self, leak: Text, valve: Valve) -> Bool {
+  valve.state is :open
+    and @is_in_segment(leak, :pipe(valve.pipe)) != @is_in_segment(leak, :junction(valve.junction))
+}
+
+// Each list has just the parts that it should, once each and in the description's order.
+pub spec fn Description.is_segment_of(self, leak: Text, segment: Segment) -> Bool {
+  segment.pipes == @pipes.filter(pipe => @is_in_segment(leak, :pipe(pipe.id))).map(pipe => pipe.id)
+    and segment.junctions == @junctions.filter(name => @is_in_segment(leak, :junction(name)))
+    and segment.stuck_valves
+      == @valves
+        .filter(valve => valve.state is :stuck_open and @is_in_segment(leak, :pipe(valve.pipe)))
+        .map(valve => valve.id)
+}
