@@ -6,7 +6,7 @@ import ./isolation { Joint, Layout, lists }
 import ./names { DuplicateName, Kind, Names, UnknownName, is_repeated }
 import ./plan { Plan, Segment, Shutdown, Unstoppable }
 
-part proofs/lists, proofs/network, proofs/routes
+part proofs/lists, proofs/network, proofs/outcome, proofs/routes
 
 pub type Network {
   // What it was built from, with the crew's reports since. Only claims read it, so it isn't stored.
@@ -117,20 +117,83 @@ pub fn Network.plan(self, leak: Str) -> Plan {
   // The segment is all that no valve can part from the leak.
   claim if succeeds { @description.is_segment_of(leak, result.segment) }
 
+  // The valves to close are the working ones on its edge, and they leave no route to the leak.
+  claim if succeeds and result.outcome is :isolated(shutdown) {
+    shutdown.close == @description.valves_where(valve => @description.is_edge_valve(leak, valve))
+  }
+
+  claim if succeeds and result.outcome is :isolated(shutdown) {
+    not @description.is_fed(:pipe(leak), shutdown.close)
+  }
+
+  // The list has everyone who had supply and then has none, and nobody else.
+  claim if succeeds and result.outcome is :isolated(shutdown) {
+    shutdown.losing_supply == @description.customers_where(
+      customer => @description.loses_supply(customer, shutdown.close)
+    )
+  }
+
+  claim if succeeds and result.outcome is :isolated(shutdown) {
+    shutdown.already_dry
+      == @description.customers_where(customer => not @description.has_supply(customer, []))
+  }
+
+  // No other way of stopping the leak would have spared anyone who loses supply.
+  claim if succeeds and result.outcome is :isolated(shutdown) {
+    every other: List<Text> {
+      @description.is_fed(:pipe(leak), other) or every customer in @description.customers {
+        if @description.loses_supply(customer, shutdown.close) {
+          @description.loses_supply(customer, other)
+        }
+      }
+    }
+  }
+
+  // It only gives up if no choice of valves would do, and it names the sources that are to blame.
+  claim if succeeds and result.outcome is :impossible(_) {
+    every close: List<Text> { @description.is_fed(:pipe(leak), close) }
+  }
+
+  claim if succeeds and result.outcome is :impossible(unstoppable) {
+    unstoppable.sources == @description.sources_where(
+      source => @description.is_in_segment(leak, :junction(source.junction))
+    )
+  }
+
   place = @places.pipe(leak)
   found = @layout.isolate(place)
   proof @segments_agree(place, leak)
-  proof if found.outcome is :isolated(shutdown) { ascending_pairs(shutdown.close) }
   Plan {
     leak,
     segment: @name_segment(leak, found.segment),
     outcome: match found.outcome {
-      :isolated(shutdown) => :isolated(Shutdown {
-        close: @valves.of_numbers(@valves_on(shutdown.close)),
-        losing_supply: @customers.of_numbers(shutdown.losing_supply),
-        already_dry: @customers.of_numbers(shutdown.already_dry),
-      })
-      :impossible(sources) => :impossible(Unstoppable { sources: @sources.of_numbers(sources) })
+      :isolated(shutdown) => {
+        proof ascending_pairs(shutdown.close)
+        valves = @valves_on(shutdown.close)
+        close = @valves.of_numbers(valves)
+        proof @edge_by_name(place, leak, shutdown.close, valves, close)
+        proof @supply_agrees(shutdown.close, close)
+        proof @customers_by_name(shutdown, close)
+        prove every other: List<Text> {
+          @description.is_fed(:pipe(leak), other) or every customer in @description.customers {
+            if @description.loses_supply(customer, close) {
+              @description.loses_supply(customer, other)
+            }
+          }
+        } by {
+          @spared_by_name(place, leak, shutdown, close, other)
+        }
+
+        :isolated(Shutdown {
+          close,
+          losing_supply: @customers.of_numbers(shutdown.losing_supply),
+          already_dry: @customers.of_numbers(shutdown.already_dry),
+        })
+      }
+      :impossible(sources) => {
+        proof @unstoppable_by_name(place, leak, sources)
+        :impossible(Unstoppable { sources: @sources.of_numbers(sources) })
+      }
     },
   }
 }

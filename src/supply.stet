@@ -66,6 +66,10 @@ pub spec fn Description.has_supply(self, customer: Customer, close: [Text]) -> B
     or any name in customer.junctions { @is_fed(:junction(name), close) }
 }
 
+pub spec fn Description.loses_supply(self, customer: Customer, close: [Text]) -> Bool {
+  @has_supply(customer, []) and not @has_supply(customer, close)
+}
+
 // A route would lead from the leak to this part even if the crew tried to close every valve.
 pub spec fn Description.is_in_segment(self, leak: Text, part: Part) -> Bool {
   @has_route([:pipe(leak)], part, @names(:valve))
@@ -85,4 +89,18 @@ pub spec fn Description.is_segment_of(self, leak: Text, segment: Segment) -> Boo
       == @valves
         .filter(valve => valve.state is :stuck_open and @is_in_segment(leak, :pipe(valve.pipe)))
         .map(valve => valve.id)
+}
+
+// These give the names of the parts that pass the test, in the description's order.
+
+pub spec fn Description.valves_where(self, test: pure fn(Valve) -> Bool) -> [Text] {
+  @valves.filter(test).map(valve => valve.id)
+}
+
+pub spec fn Description.sources_where(self, test: pure fn(Source) -> Bool) -> [Text] {
+  @sources.filter(test).map(source => source.id)
+}
+
+pub spec fn Description.customers_where(self, test: pure fn(Customer) -> Bool) -> [Text] {
+  @customers.filter(test).map(customer => customer.id)
 }
