@@ -65,6 +65,8 @@ pub fn Network.new(description: Description) -> Network {
   claim if succeeds { result.description == description }
   claim if fails DuplicateName(twice) { is_repeated(description.names(twice.kind), twice.name) }
   claim if fails BadPart(bad) { description.has_misfit(bad.kind, bad.name) }
+  claim terminates
+  claim never panics
 
   places = Places {
     pipes: Names(:pipe, description.pipes.map(pipe => pipe.id)),
@@ -104,6 +106,21 @@ pub fn Network.report_stuck(edit self, valve: Str) {
   claim if succeeds { @description == (old @description).with_stuck(valve) }
   claim if fails { identical(self, old self) }
 
+  // Whatever the leak, its segment loses no pipe.
+  claim every leak in @description.pipes {
+    every pipe in @description.pipes {
+      if (old @description).is_in_segment(leak.id, :pipe(pipe.id)) {
+        @description.is_in_segment(leak.id, :pipe(pipe.id))
+      }
+    }
+  } by {
+    (old self).pipe_segments_agree()
+    @pipe_segments_agree()
+  }
+
+  claim terminates
+  claim never panics
+
   @layout.mark_stuck(@link_of[@valves.number_of(valve)])
   @description = proof_only(@description.with_stuck(valve))
 }
@@ -126,6 +143,13 @@ pub fn Network.plan(self, leak: Str) -> Plan {
     not @description.is_fed(:pipe(leak), shutdown.close)
   }
 
+  // The crew is never sent to a valve that's stuck or already closed.
+  claim if succeeds and result.outcome is :isolated(shutdown) {
+    every valve in @description.valves {
+      if shutdown.close.has(valve.id) { valve.state is :open }
+    }
+  }
+
   // The list has everyone who had supply and then has none, and nobody else.
   claim if succeeds and result.outcome is :isolated(shutdown) {
     shutdown.losing_supply == @description.customers_where(
@@ -136,6 +160,14 @@ pub fn Network.plan(self, leak: Str) -> Plan {
   claim if succeeds and result.outcome is :isolated(shutdown) {
     shutdown.already_dry
       == @description.customers_where(customer => not @description.has_supply(customer, []))
+  }
+
+  // Nobody is left dry without being named, and nobody who's named still has water.
+  claim if succeeds and result.outcome is :isolated(shutdown) {
+    every customer in @description.customers {
+      @description.has_supply(customer, shutdown.close)
+        != (shutdown.losing_supply.has(customer.id) or shutdown.already_dry.has(customer.id))
+    }
   }
 
   // No other way of stopping the leak would have spared anyone who loses supply.
@@ -160,6 +192,9 @@ pub fn Network.plan(self, leak: Str) -> Plan {
     )
   }
 
+  claim terminates
+  claim never panics
+
   place = @places.pipe(leak)
   found = @layout.isolate(place)
   proof @segments_agree(place, leak)
@@ -171,9 +206,13 @@ pub fn Network.plan(self, leak: Str) -> Plan {
         proof ascending_pairs(shutdown.close)
         valves = @valves_on(shutdown.close)
         close = @valves.of_numbers(valves)
+        losing_supply = @customers.of_numbers(shutdown.losing_supply)
+        already_dry = @customers.of_numbers(shutdown.already_dry)
+
         proof @edge_by_name(place, leak, shutdown.close, valves, close)
         proof @supply_agrees(shutdown.close, close)
         proof @customers_by_name(shutdown, close)
+        proof @named_if_dry(shutdown, close, losing_supply, already_dry)
         prove every other: List<Text> {
           @description.is_fed(:pipe(leak), other) or every customer in @description.customers {
             if @description.loses_supply(customer, close) {
@@ -184,11 +223,7 @@ pub fn Network.plan(self, leak: Str) -> Plan {
           @spared_by_name(place, leak, shutdown, close, other)
         }
 
-        :isolated(Shutdown {
-          close,
-          losing_supply: @customers.of_numbers(shutdown.losing_supply),
-          already_dry: @customers.of_numbers(shutdown.already_dry),
-        })
+        :isolated(Shutdown { close, losing_supply, already_dry })
       }
       :impossible(sources) => {
         proof @unstoppable_by_name(place, leak, sources)

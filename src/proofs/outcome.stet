@@ -114,6 +114,42 @@ proof fn Network.customers_by_name(self, shutdown: isolation.Shutdown, close: [T
   )
 }
 
+// Closing valves brings water to nobody, so the two lists together have just those who end up dry.
+proof fn Network.named_if_dry(
+  self,
+  shutdown: isolation.Shutdown,
+  close: [Text],
+  losing: [Text],
+  dry: [Text],
+) {
+  require @are_same_valves(shutdown.close, close)
+  require lists(
+    shutdown.losing_supply,
+    @layout.customers.size,
+    i => @layout.has_supply(i, []) and not @layout.has_supply(i, shutdown.close),
+  )
+  require lists(shutdown.already_dry, @layout.customers.size, i => not @layout.has_supply(i, []))
+  require losing == shutdown.losing_supply.map(i => @customers.all[i])
+  require dry == shutdown.already_dry.map(i => @customers.all[i])
+  claim every customer in @description.customers {
+    @description.has_supply(customer, close) != (losing.has(customer.id) or dry.has(customer.id))
+  }
+
+  @supply_agrees(shutdown.close, close)
+  graph.routes_survive(
+    @layout.graph.links,
+    @layout.open_after(shutdown.close),
+    @layout.open_after([]),
+    @layout.sources,
+  )
+  prove every i, name in @customers.all { shutdown.losing_supply.has(i) == losing.has(name) }
+  prove every i, name in @customers.all { shutdown.already_dry.has(i) == dry.has(name) }
+  prove every i, customer in @description.customers {
+    customer.id == @customers.all[i]
+      and if @layout.has_supply(i, shutdown.close) { @layout.has_supply(i, []) }
+  }
+}
+
 proof fn Network.spared_by_name(
   self,
   place: Size,

@@ -158,3 +158,16 @@ proof fn Network.segments_agree(self, leak: Size, name: Text) {
     @routes_agree(@layout.always_open(), @description.names(:valve), [leak], [:pipe(name)], place)
   }
 }
+
+proof fn Network.pipe_segments_agree(self) {
+  claim every leak in 0..@description.pipes.size {
+    every place in 0..@description.pipes.size {
+      @layout.is_in_segment(leak, place) == @description.is_in_segment(
+        @description.pipes[leak].id,
+        :pipe(@description.pipes[place].id),
+      )
+    }
+  } by {
+    @segments_agree(leak, @description.pipes[leak].id)
+  }
+}
