@@ -41,10 +41,23 @@ test "a plan works around a stuck valve" with scenarios {
 }
 
 test "a leak that can't be isolated exits with 1" with scenarios {
+  stdout = """
+    The leak in pipe north CANNOT be isolated.
+
+    Sources that no working valve shuts off (1):
+      reservoir
+
+    Pipes in the segment (2):
+      trunk
+      north
+
+    Stuck valves in the segment (2):
+      V1
+      V2
+
+    """
   with_village(() => {
-    ran = run_command("village north -s V2 -s V1")
-    expect ran.exit_code == 1
-      and ran.stdout.starts_with("The leak in pipe north CANNOT be isolated.\n")
+    expect run_command("village north -s V2 -s V1") == CommandResult { exit_code: 1, stdout }
   })
 }
 

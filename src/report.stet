@@ -1,10 +1,71 @@
 // Writes a plan for a crew to read.
 
 import printf
+import unicode
 import ./plan { Plan }
 
+part proofs/report
+
+// The lines that the crew should see.
+pub spec fn lines_for(plan: Plan) -> [[u8]] {
+  verdict = match plan.outcome {
+    :isolated(shutdown) => [
+      "The leak in pipe ".bytes + shown(plan.leak) + " can be isolated.".bytes,
+    ]
+      + listing("Valves to close", shutdown.close)
+      + listing("Customers who lose supply", shutdown.losing_supply)
+      + listing_if_any("Customers who already had no supply", shutdown.already_dry)
+    :impossible(unstoppable) => [
+      "The leak in pipe ".bytes + shown(plan.leak) + " CANNOT be isolated.".bytes,
+    ] + listing("Sources that no working valve shuts off", unstoppable.sources)
+  }
+
+  verdict
+    + listing("Pipes in the segment", plan.segment.pipes)
+    + listing_if_any("Stuck valves in the segment", plan.segment.stuck_valves)
+}
+
+// A blank line, a heading with the count, and then a line for each name.
+spec fn listing(title: Str, names: [Text]) -> [[u8]] {
+  claim has_line_for_each(result, names)
+
+  if names.is_empty() { return [[], title.bytes + ": none".bytes] }
+  [[], title.bytes + " (".bytes + signed_decimal(names.size) + "):".bytes]
+    + names.map(name => "  ".bytes + shown(name))
+}
+
+spec fn listing_if_any(title: Str, names: [Text]) -> [[u8]] {
+  if names.is_empty() { [] } else { listing(title, names) }
+}
+
+// A name as it's printed. Each character that could disturb the page is replaced.
+spec fn shown(name: Str) -> [u8] {
+  unicode.utf8_of_chars(name.chars.remaining()
+    .map(c => if c.is_unsafe_to_print() { 0xfffd } else { Int(c) }))
+}
+
+spec fn has_line_for_each(lines: [[u8]], names: [Text]) -> Bool {
+  every name in names { lines.has("  ".bytes + shown(name)) }
+}
+
 pub fn text(plan: Plan) -> Text {
-  leak = printf.replace_control_chars(plan.leak)
+  // The page has just these lines, whatever the names hold, and ends with a line break.
+  spec lines = result.bytes.parts('\n')
+  claim lines == lines_for(plan) + [[]]
+
+  // No valve, customer or source goes missing, and nor does a stuck valve, whatever the outcome.
+  claim has_line_for_each(lines, plan.segment.stuck_valves)
+  claim if plan.outcome is :isolated(shutdown) {
+    has_line_for_each(lines, shutdown.close)
+      and has_line_for_each(lines, shutdown.losing_supply)
+      and has_line_for_each(lines, shutdown.already_dry)
+  }
+
+  claim if plan.outcome is :impossible(unstoppable) {
+    has_line_for_each(lines, unstoppable.sources)
+  }
+
+  leak = show(plan.leak)
   verdict = match plan.outcome {
     :isolated(shutdown) => "The leak in pipe {leak} can be isolated.\n"
       + section("Valves to close", shutdown.close)
@@ -14,19 +75,48 @@ pub fn text(plan: Plan) -> Text {
       + section("Sources that no working valve shuts off", unstoppable.sources)
   }
 
-  verdict
+  page = verdict
     + section("Pipes in the segment", plan.segment.pipes)
     + section_if_any("Stuck valves in the segment", plan.segment.stuck_valves)
+  proof splits_into_lines(page, lines_for(plan))
+  proof lists_every_name(plan)
+  page
 }
 
 // A line break in a name is replaced, so that it can't pass for another line of the plan.
 fn section(title: Str, names: [Text]) -> Text {
+  proved require not title.has('\n')
+  claim is_made_of(result, listing(title, names))
+
   if names.is_empty() { return "\n{title}: none\n" }
+  spec heading = listing(title, names)[..2]
   var lines = "\n{title} ({names.size}):\n"
-  for name in names { lines.add("  {printf.replace_control_chars(name)}\n") }
+  for at, name in names {
+    invariant lines.bytes
+      == joined(heading) + joined(names[..at].map(each => "  ".bytes + shown(each)))
+    invariant every each in names[..at] { not shown(each).has('\n') }
+
+    lines.add("  {show(name)}\n")
+  }
+
   lines
 }
 
 fn section_if_any(title: Str, names: [Text]) -> Text {
+  proved require not title.has('\n')
+  claim is_made_of(result, listing_if_any(title, names))
+
   if names.is_empty() { "" } else { section(title, names) }
+}
+
+fn show(name: Str) -> Text {
+  claim result.bytes == shown(name) and not result.has('\n')
+  claim result == name or name.chars.remaining().any(c => c.is_unsafe_to_print())
+
+  safe = printf.replace_control_chars(name)
+  proof chars_are_code_points(safe)
+  proof unicode.utf8_round_trips_text(safe)
+  prove utf8_chars(safe)
+    == name.chars.remaining().map(c => if c.is_unsafe_to_print() { 0xfffd } else { Int(c) })
+  safe
 }

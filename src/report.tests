@@ -47,3 +47,28 @@ test "a name can't add lines to the report" {
 
     """
 }
+
+test "a leak that can't be isolated shows its stuck valves" {
+  plan = Plan {
+    leak: "P1",
+    segment: Segment { pipes: ["P1", "P2"], junctions: ["J"], stuck_valves: ["V1", "V3"] },
+    outcome: :impossible(Unstoppable { sources: ["well", "tank"] }),
+  }
+
+  expect text(plan) == """
+    The leak in pipe P1 CANNOT be isolated.
+
+    Sources that no working valve shuts off (2):
+      well
+      tank
+
+    Pipes in the segment (2):
+      P1
+      P2
+
+    Stuck valves in the segment (2):
+      V1
+      V3
+
+    """
+}
