@@ -28,11 +28,11 @@ pub data Source { id: Text, junction: Text }
 // A customer has a connection to each of these, and has supply while any of them is fed.
 pub data Customer { id: Text, pipes: List<Text> = [], junctions: List<Text> = [] }
 
-// The same network, with the named valve stuck open.
-pub spec fn Description.with_stuck(self, name: Str) -> Description {
+// The same network, with the named valves stuck open.
+pub spec fn Description.with_stuck(self, stuck: [Text]) -> Description {
   Description {
     ..self,
-    valves: @valves.map(valve => if valve.id == name {
+    valves: @valves.map(valve => if stuck.has(valve.id) {
       Valve { ..valve, state: :stuck_open }
     } else {
       valve
@@ -43,4 +43,8 @@ pub spec fn Description.with_stuck(self, name: Str) -> Description {
 Description is Json
 
 // An unknown field is refused, since a misspelled "state" would leave a closed valve open.
-pub fn from_json(source: [u8]) -> Description { json.decode_strict<Description>(source) }
+pub fn from_json(source: [u8]) -> Description {
+  claim if succeeds { json.means_strictly(json.unmarked(source), result) }
+
+  json.decode_strict<Description>(source)
+}

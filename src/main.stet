@@ -27,8 +27,25 @@ const exit_bad_input: u8 = 2
 const exit_output_lost: u8 = 3
 
 fn make_plan(options: Options) -> Plan {
-  var network = Network(description.from_json(io.read(options.network.path())))
-  for valve in options.stuck { network.report_stuck(valve) }
+  // The plan is for the given leak, in the file's network, with every --stuck valve stuck open.
+  claim before Network.plan(network, leak) {
+    leak == options.leak and any io.read(path, _) returned contents {
+      path == options.network.path() and any description.from_json(source) returned described {
+        source == contents and network.description == described.with_stuck(options.stuck)
+      }
+    }
+  }
+
+  claim if succeeds { last Network.plan returned plan and plan == result }
+
+  described = description.from_json(io.read(options.network.path()))
+  var network = Network(described)
+  for at, valve in options.stuck {
+    invariant network.description == described.with_stuck(options.stuck[..at])
+
+    network.report_stuck(valve)
+  }
+
   network.plan(options.leak)
 }
 
@@ -36,7 +53,23 @@ fn report_error(exit_code: u8, message: Str) -> u8 {
   io.report(exit_code, "isolate: {system.unquoted_line(message)}")
 }
 
+spec fn shows(out: [u8], plan: Plan, as_json: Bool) -> Bool {
+  if not as_json { return out.parts('\n') == report.lines_for(plan) + [[]] }
+  out.last() == '\n' and json.spells(out[..out.size - 1], plan)
+}
+
 fn main() -> u8 {
+  claim before make_plan(options) { last cli.read<Options> returned given and given == options }
+
+  // It only exits with 0 or 1 once it has printed the whole plan, and the code says which outcome.
+  claim if result == exit_isolated or result == exit_impossible {
+    any make_plan(options) returned plan {
+      (result == exit_isolated) == (plan.outcome is :isolated(_))
+        and io.printed() is some(out)
+        and shows(out, plan, options.as_json)
+    }
+  }
+
   options = cli.read<Options>("isolate") catch e { return cli.report(e) }
   plan = make_plan(options) catch e { return report_error(exit_bad_input, "{e}") }
   output = if options.as_json { json.encode(plan) + "\n" } else { report.text(plan) }

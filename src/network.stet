@@ -103,7 +103,7 @@ pub fn Network.new(description: Description) -> Network {
 pub fn Network.report_stuck(edit self, valve: Str) {
   // A report is taken for any valve that there is, and changes just that valve.
   claim succeeds == (old @description).valves.any(each => each.id == valve)
-  claim if succeeds { @description == (old @description).with_stuck(valve) }
+  claim if succeeds { @description == (old @description).with_stuck([valve]) }
   claim if fails { identical(self, old self) }
 
   // Whatever the leak, its segment loses no pipe.
@@ -122,7 +122,7 @@ pub fn Network.report_stuck(edit self, valve: Str) {
   claim never panics
 
   @layout.mark_stuck(@link_of[@valves.number_of(valve)])
-  @description = proof_only(@description.with_stuck(valve))
+  @description = proof_only(@description.with_stuck([valve]))
 }
 
 // Plans the shutdown for a leak in the named pipe.
