@@ -1,5 +1,5 @@
 // Compares the library with a slow model that's written from the spec, and works on names alone.
-// That covers the step from names to numbers and back, which the proofs leave out.
+// It shares nothing with the claims, so it would catch a mistake in their definitions too.
 
 import random
 import ./description { Customer, Description, Pipe, Source, Valve, ValveState }
@@ -87,9 +87,9 @@ fn some_names(edit rng: random.Rng, count: Size) -> List<Text> {
 fn one_of(edit rng: random.Rng, names: [Text]) -> Text { names[rng.below(names.size)] }
 
 // The towns have loops, parallel pipes, parts that aren't connected, and sometimes no source.
-fn random_town(edit rng: random.Rng) -> Description {
-  junctions = some_names(edit rng, 1 + rng.below(9))
-  pipe_names = some_names(edit rng, 1 + rng.below(12))
+fn random_town(edit rng: random.Rng, scale: Size = 1) -> Description {
+  junctions = some_names(edit rng, 1 + rng.below(9 * scale))
+  pipe_names = some_names(edit rng, 1 + rng.below(12 * scale))
   var town = Description { junctions, pipes: [], valves: [], sources: [], customers: [] }
   for id in pipe_names {
     pipe = Pipe { id, from: one_of(edit rng, junctions), to: one_of(edit rng, junctions) }
@@ -111,7 +111,7 @@ fn random_town(edit rng: random.Rng) -> Description {
     town.sources.push(Source { id, junction: one_of(edit rng, junctions) })
   }
 
-  for id in some_names(edit rng, rng.below(8)) {
+  for id in some_names(edit rng, rng.below(8 * scale)) {
     var customer = Customer { id }
     for _ in 0..=rng.below(2) {
       if rng.below(2) == 0 {
@@ -150,4 +150,121 @@ test "plans match the model, before and after reports of stuck valves" {
 
   // The towns have to be varied enough for the comparison to mean something.
   expect impossible > 500 and with_losses > 500
+}
+
+test "plans match the model in towns of up to 60 pipes" (seed: u64) {
+  var rng = random.new(seed)
+  town = random_town(edit rng, scale: 5)
+  leak = town.pipes[rng.below(town.pipes.size)].id
+  expect Network(town).plan(leak) == model_plan(town, leak)
+}
+
+// Every message that could fairly be given for refusing this town.
+fn faults(town: Description) -> List<Text> {
+  pipes = town.pipes.map(pipe => pipe.id)
+  var found = repeats("junction", town.junctions)
+    + repeats("pipe", pipes)
+    + repeats("valve", town.valves.map(valve => valve.id))
+    + repeats("source", town.sources.map(source => source.id))
+    + repeats("customer", town.customers.map(customer => customer.id))
+  for pipe in town.pipes {
+    found += unknown("pipe \"{pipe.id}\"", "junction", [pipe.from, pipe.to], town.junctions)
+  }
+
+  for valve in town.valves {
+    part = "valve \"{valve.id}\""
+    missing = unknown(part, "pipe", [valve.pipe], pipes)
+      + unknown(part, "junction", [valve.junction], town.junctions)
+    ends = town.pipes
+      .filter(pipe => pipe.id == valve.pipe)
+      .sum(pipe => [pipe.from, pipe.to].count(end => end == valve.junction))
+    here = town.valves.count(other => other.pipe == valve.pipe and other.junction == valve.junction)
+    if not missing.is_empty() {
+      found += missing
+    } else if ends == 0 {
+      found.push("{part}: its pipe doesn't end at its junction")
+    } else if here > ends {
+      found.push("{part}: that end of its pipe already has a valve, so add a pipe between the two")
+    }
+  }
+
+  for source in town.sources {
+    found += unknown("source \"{source.id}\"", "junction", [source.junction], town.junctions)
+  }
+
+  for customer in town.customers {
+    part = "customer \"{customer.id}\""
+    found += unknown(part, "pipe", customer.pipes, pipes)
+    found += unknown(part, "junction", customer.junctions, town.junctions)
+    if customer.pipes.is_empty() and customer.junctions.is_empty() {
+      found.push("{part}: it isn't connected to any pipe or junction")
+    }
+  }
+
+  found
+}
+
+fn repeats(kind: Str, names: [Text]) -> List<Text> {
+  names
+    .filter(name => names.count(other => other == name) > 1)
+    .map(name => "two {kind}s are named \"{name}\"")
+}
+
+fn unknown(part: Str, kind: Str, used: [Text], known: [Text]) -> List<Text> {
+  used.filter(name => not known.has(name)).map(name => "{part}: there's no {kind} named \"{name}\"")
+}
+
+// Adds one part, whose names may be repeated, unknown or harmless.
+fn add_careless_part(edit rng: random.Rng, edit town: Description) {
+  id = "{rng.below(16)}"
+  a = "{rng.below(6)}"
+  b = "{rng.below(6)}"
+  match rng.below(6) {
+    0 => town.junctions.push(id)
+    1 => town.pipes.push(Pipe { id, from: a, to: b })
+    2 | 3 => town.valves.insert(rng.below(town.valves.size + 1), Valve {
+      id: "{rng.below(60)}",
+      pipe: a,
+      junction: b,
+    })
+    4 => town.sources.push(Source { id, junction: a })
+    else => town.customers.push(Customer {
+      id,
+      pipes: List.filled(rng.below(2), a),
+      junctions: List.filled(rng.below(2), b),
+    })
+  }
+}
+
+test "a town is refused just if it has a fault, and the message gives one that it has" {
+  var rng = random.new(2), accepted = 0, messages = List<Text>()
+  for _ in 0..1500 {
+    var town = random_town(edit rng)
+    for _ in 0..=rng.below(2) { add_careless_part(edit rng, edit town) }
+    _ = Network(town) catch e {
+      expect faults(town).has("{e}")
+      messages.push("{e}")
+      continue
+    }
+
+    expect faults(town) == []
+    accepted += 1
+  }
+
+  // Each kind of refusal has to turn up.
+  expect accepted > 200
+  for words in [
+    "two junctions",
+    "two pipes",
+    "two valves",
+    "two sources",
+    "two customers",
+    "no junction",
+    "no pipe",
+    "doesn't end at",
+    "already has a valve",
+    "isn't connected",
+  ] {
+    expect messages.count(message => message.contains(words)) >= 10
+  }
 }

@@ -45,6 +45,18 @@ test "a valve needs an end of its pipe to itself" {
     == `valve "V3": that end of its pipe already has a valve, so add a pipe between the two`
 }
 
+test "a pipe that loops back to its junction has no room for a third valve" {
+  expect refusal(it => {
+    it.pipes.push(Pipe { id: "loop", from: "F", to: "F" })
+    for id in ["L1", "L2", "L3"] { it.valves.push(Valve { id, pipe: "loop", junction: "F" }) }
+  }) == `valve "L3": that end of its pipe already has a valve, so add a pipe between the two`
+}
+
+test "a network with no parts is accepted, and has no pipe to leak" {
+  nothing = Description { junctions: [], pipes: [], valves: [], sources: [], customers: [] }
+  expect Network(nothing).plan("") fails UnknownName { kind: :pipe, name: "" }
+}
+
 test "a customer needs a connection" {
   expect refusal(it => it.customers[0].pipes = [])
     == `customer "bakery": it isn't connected to any pipe or junction`
