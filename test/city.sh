@@ -38,3 +38,12 @@ code=0
 "$PROGRAM" city.json P1 --stuck V1 > plan || code=$?
 test $code = 1
 test "$(section 'Sources')" = east
+
+# With every valve but the first stuck, the segment is the whole main, and the plan shows all of it.
+sed '/"V1"/!s/\("id":"V[0-9]*"\)/\1,"state":"stuck_open"/' city.json > stuck.json
+"$PROGRAM" stuck.json P10 > plan
+test "$(section 'Valves to close')" = V1
+section 'Pipes in the segment' > listed
+seq -f 'P%.0f' 1 $pipes | cmp - listed
+section 'Stuck valves in the segment' > listed
+seq -f 'V%.0f' 2 $pipes | cmp - listed
