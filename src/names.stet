@@ -39,7 +39,6 @@ pub fn Names.new(kind: Kind, take all: List<Text>) -> Names {
   var numbers = Map<Text, Size>()
   for number, name in all {
     invariant every known, at in numbers { at < number and all[at] == known }
-    invariant every i in 0..number { numbers.get(all[i]) == i }
 
     if numbers.has(name) { fail DuplicateName { kind, name } }
     numbers[name] = number

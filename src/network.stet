@@ -300,7 +300,6 @@ fn Network.valves_on(self, links: [Size]) -> List<Size> {
   claim every valve, link in @link_of { result.has(valve) == links.has(link) }
 
   valves = links.map(link => @valve_on[link] else panic("a plan only names links that have valves"))
-  proof permutation_distinct(valves.sorted(), valves, valve => valve)
   valves.sorted()
 }
 
@@ -320,9 +319,9 @@ fn link_pipes(description: Description, places: Places) -> List<Link> {
 
   var links = List<Link>()
   for number, pipe in description.pipes {
+    // Each pipe so far has its two links.
     invariant links.size == 2 * number
     invariant every link in 0..links.size { is_link_of(description, link, links[link]) }
-    invariant every i in 0..number { description.pipe_fits(description.pipes[i]) }
 
     for end in [pipe.from, pipe.to] {
       links.push(Link { a: number, b: in_part(:pipe, pipe.id, () => places.junction(end)) })

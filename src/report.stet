@@ -116,7 +116,5 @@ fn show(name: Str) -> Text {
   safe = printf.replace_control_chars(name)
   proof chars_are_code_points(safe)
   proof unicode.utf8_round_trips_text(safe)
-  prove utf8_chars(safe)
-    == name.chars.remaining().map(c => if c.is_unsafe_to_print() { 0xfffd } else { Int(c) })
   safe
 }

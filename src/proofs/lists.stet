@@ -29,8 +29,6 @@ proof fn picks<T: Exact>(
 
   if items.last() is some(last) {
     spec before = items[..items.size - 1]
-    filter_join(before, [last], test)
-    prove identical(items, before + [last])
     if test(last) {
       prove numbers.last() == before.size
       picks(before, numbers[..numbers.size - 1], test, name, all)
@@ -51,7 +49,5 @@ proof fn ends_of_pipes(pipes: [Size], ends: [Size]) {
     spec before = pipes[..pipes.size - 1]
     spec earlier = before.flat_map(pipe => ends_of(pipe))
     ends_of_pipes(before, earlier)
-    prove ends == earlier + [2 * last, 2 * last + 1]
-    prove every link in earlier { link < 2 * last }
   }
 }

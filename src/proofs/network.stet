@@ -89,6 +89,7 @@ spec fn is_free_for(description: Description, joints: [Joint], link: Int, valve:
   joints.get(link) == :no_valve and is_end(description, link, valve.pipe, valve.junction)
 }
 
+// The next valve fits by name exactly if the code can find a free link for it.
 proof fn fits_if_an_end_is_free(
   description: Description,
   joints: [Joint],
@@ -109,16 +110,6 @@ proof fn fits_if_an_end_is_free(
         == not (is_free_for(description, joints, 2 * at, valve)
           or is_free_for(description, joints, 2 * at + 1, valve))
     }
-  } by {
-    covered_ends(
-      description,
-      joints,
-      valve_on,
-      link_of,
-      at,
-      valve.junction,
-      other => other < number,
-    )
   }
 }
 
@@ -143,17 +134,4 @@ proof fn covered_ends(
   claim covers(description.valves, description.pipes[at], junction, is_chosen)
     == ((description.pipes[at].from != junction or has_chosen(valve_on, 2 * at, is_chosen))
       and (description.pipes[at].to != junction or has_chosen(valve_on, 2 * at + 1, is_chosen)))
-
-  spec pipe = description.pipes[at]
-  prove every other in 0..description.pipes.size {
-    if description.pipes[other].id == pipe.id { other == at }
-  } by {
-    prove description.names(:pipe)[other] == description.names(:pipe)[at]
-  }
-
-  prove every number in 0..link_of.size {
-    description.valves[number].is_on(pipe, junction)
-      == ((link_of[number] == 2 * at and pipe.from == junction)
-        or (link_of[number] == 2 * at + 1 and pipe.to == junction))
-  }
 }

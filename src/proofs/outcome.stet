@@ -26,8 +26,6 @@ proof fn Network.supply_agrees(self, links: [Size], close: [Text]) {
   }
 
   spec sources = @description.sources.map(source => Part.junction(source.junction))
-  prove @are_open_after(@layout.open_after(links), close)
-  prove @are_parts_at(sources, @layout.sources)
   prove every place in 0..@layout.graph.place_count {
     @layout.is_fed(place, links) == @description.is_fed(@part_at(place), close)
   } by {
@@ -38,13 +36,8 @@ proof fn Network.supply_agrees(self, links: [Size], close: [Text]) {
     @layout.has_supply(i, links) == @description.has_supply(customer, close)
   } by {
     spec places = @layout.customers[i]
-    prove every k, name in customer.pipes { @part_at(places[k]) == :pipe(name) }
     prove every k, name in customer.junctions {
       @part_at(places[customer.pipes.size + k]) == :junction(name)
-    }
-
-    prove every k in customer.pipes.size..places.size {
-      @part_at(places[k]) == :junction(customer.junctions[k - customer.pipes.size])
     }
   }
 }
@@ -66,10 +59,6 @@ proof fn Network.edge_by_name(
   claim @are_same_valves(links, close)
 
   @segments_agree(place, leak)
-  prove every i, valve in @description.valves {
-    @part_at(@layout.graph.links[@link_of[i]].a) == :pipe(valve.pipe)
-      and @part_at(@layout.graph.links[@link_of[i]].b) == :junction(valve.junction)
-  }
 
   picks(
     @description.valves,
@@ -78,7 +67,6 @@ proof fn Network.edge_by_name(
     valve => valve.id,
     @valves.all,
   )
-  prove every i, name in @valves.all { valves.has(i) == close.has(name) }
 }
 
 proof fn Network.customers_by_name(self, shutdown: isolation.Shutdown, close: [Text]) {
@@ -96,8 +84,6 @@ proof fn Network.customers_by_name(self, shutdown: isolation.Shutdown, close: [T
 
   @supply_agrees([], [])
   @supply_agrees(shutdown.close, close)
-  ascending_pairs(shutdown.losing_supply)
-  ascending_pairs(shutdown.already_dry)
   picks(
     @description.customers,
     shutdown.losing_supply,
@@ -142,12 +128,7 @@ proof fn Network.named_if_dry(
     @layout.open_after([]),
     @layout.sources,
   )
-  prove every i, name in @customers.all { shutdown.losing_supply.has(i) == losing.has(name) }
   prove every i, name in @customers.all { shutdown.already_dry.has(i) == dry.has(name) }
-  prove every i, customer in @description.customers {
-    customer.id == @customers.all[i]
-      and if @layout.has_supply(i, shutdown.close) { @layout.has_supply(i, []) }
-  }
 }
 
 proof fn Network.spared_by_name(
@@ -195,7 +176,6 @@ proof fn Network.unstoppable_by_name(self, place: Size, leak: Text, sources: [Si
   )
 
   @segments_agree(place, leak)
-  ascending_pairs(sources)
   picks(
     @description.sources,
     sources,

@@ -7,10 +7,7 @@ proof fn chars_are_code_points(text: Str) {
   decreases text.size
   claim utf8_chars(text) == text.chars.remaining().map(c => Int(c))
 
-  if text.size > 0 {
-    utf8_rest(text)
-    chars_are_code_points(text[utf8_width(text[0])..])
-  }
+  if text.size > 0 { chars_are_code_points(text[utf8_width(text[0])..]) }
 }
 
 spec fn is_made_of(page: [u8], lines: [[u8]]) -> Bool {
@@ -25,7 +22,6 @@ proof fn splits_into_lines(page: [u8], lines: [[u8]]) {
   if lines.first() is some(first) {
     splits_into_lines(joined(lines[1..]), lines[1..])
     prove page == first + ['\n'] + joined(lines[1..])
-    parts_join(first, '\n', joined(lines[1..]))
   }
 }
 

@@ -23,11 +23,6 @@ spec fn Network.are_parts_at(self, parts: [Part], places: [Size]) -> Bool {
   }
 }
 
-proof fn Network.parts_differ(self, a: Size, b: Size) {
-  require a < @layout.graph.place_count, b < @layout.graph.place_count
-  claim (@part_at(a) == @part_at(b)) == (a == b)
-}
-
 // A pipe is open to a junction by name if either of its links leads there and is open.
 proof fn Network.open_ends_agree(self, is_open: [Bool], close: [Text], at: Size, junction: Text) {
   require @are_open_after(is_open, close), at < @description.pipes.size
@@ -48,6 +43,7 @@ proof fn Network.open_ends_agree(self, is_open: [Bool], close: [Text], at: Size,
   }
 }
 
+// A step between two places is a step between their parts.
 proof fn Network.step_by_name(self, is_open: [Bool], close: [Text], from: Size, to: Size) {
   require @are_open_after(is_open, close), graph.is_step(@layout.graph.links, is_open, from, to)
   claim from < @layout.graph.place_count
@@ -57,6 +53,7 @@ proof fn Network.step_by_name(self, is_open: [Bool], close: [Text], from: Size, 
   @open_ends_agree(is_open, close, min(from, to), junction)
 }
 
+// A step to a place's part comes from the part at some other place, and is a step between the two.
 proof fn Network.step_by_number(self, is_open: [Bool], close: [Text], from: Part, to: Size) {
   require @are_open_after(is_open, close), to < @layout.graph.place_count
   require @description.is_step(from, @part_at(to), close)
@@ -79,12 +76,6 @@ proof fn Network.step_by_number(self, is_open: [Bool], close: [Text], from: Part
   } by {
     @open_ends_agree(is_open, close, at, junction)
   }
-
-  prove every place: Size {
-    if place < @layout.graph.place_count and @part_at(place) == @part_at(to) { place == to }
-  } by {
-    @parts_differ(place, to)
-  }
 }
 
 proof fn Network.short_routes_agree(
@@ -102,10 +93,6 @@ proof fn Network.short_routes_agree(
   claim graph.has_route_within(@layout.graph.links, is_open, starts, to, steps)
     == @description.has_route_within(parts, @part_at(to), close, steps)
 
-  prove every i, start in starts { (parts[i] == @part_at(to)) == (start == to) } by {
-    @parts_differ(start, to)
-  }
-
   if steps > 0 {
     prove every before: Size {
       if graph.is_step(@layout.graph.links, is_open, before, to) {
@@ -114,6 +101,7 @@ proof fn Network.short_routes_agree(
             == @description.has_route_within(parts, @part_at(before), close, steps - 1)
       }
     } by {
+      // The last step carries over, and the route before it does by induction.
       @step_by_name(is_open, close, before, to)
       @short_routes_agree(is_open, close, starts, parts, before, steps - 1)
     }
