@@ -11,6 +11,9 @@
   could leave the leak running.
 - **Does a customer who had no supply to begin with "lose" it?** No. They're listed apart, so that
   nobody takes them to have water.
+- **Should names that a crew can't tell apart on paper be refused?** They're accepted, since the
+  spec sets no rule for names. So a valve whose name is empty prints as a blank line, and `V3` with
+  a trailing space looks just like `V3`. The heading's count and the JSON are still exact.
 
 ## Rules that must always hold
 
@@ -22,6 +25,8 @@
 5. Everyone who loses supply is on the list, however far away, and nobody who's still fed is.
 6. Nobody loses supply whom another choice of valves could have spared.
 7. A name that matches nothing, or that two parts of one kind share, is refused and never guessed at.
+8. The printed plan shows me every valve, customer, source and pipe that the plan has, each on its
+   own line under the right heading.
 
 ## Other rules
 
@@ -35,4 +40,5 @@
 - A pipe may loop back to its own junction, and can then have two valves there.
 - The customers who already had no supply are all of those in the network, near the leak or not.
 - Every list in a plan is in the description's order.
-- In the printed plan, a control character in a name is shown as U+FFFD. The JSON has exact names.
+- In the printed plan, a control character, a line separator or a direction mark in a name is shown
+  as U+FFFD. The JSON has exact names.

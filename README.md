@@ -66,22 +66,53 @@ holds. [examples/stuck_valve.stet](examples/stuck_valve.stet) is a whole program
 
 ## What's proved, and what's tested
 
-The planning is done on a copy of the network whose parts are numbered
-([src/isolation.stet](src/isolation.stet)). For every such network and leak, it's proved that:
+The claims are about the network as you described it, by name. They take their meaning from two
+short files: [src/validity.stet](src/validity.stet) says which descriptions are valid, and
+[src/supply.stet](src/supply.stet) says where water gets to.
 
+**The library.** For every description, series of stuck reports and leak, it's proved that:
+
+- A description is accepted exactly if it's valid. No two parts of one kind share a name, every name
+  that's mentioned exists, each valve has an end of its pipe to itself, and each customer has a
+  connection. A refusal names a part that's at fault, or a name that's used twice.
+- Any pipe gets a plan, and a report is taken for any valve. Other names are refused.
 - With the listed valves closed, no route is left from any source to the leak.
 - A leak is only called impossible if no choice of valves would isolate it, and the sources that
   are named are exactly those in the segment.
 - The segment is exactly what can be reached from the leak without passing a working or a closed
-  valve. The valves to close are exactly the working ones on its edge.
+  valve, and its stuck valves are exactly those on its pipes. The valves to close are exactly the
+  working ones on its edge, so none is stuck or already closed.
 - The customers who lose supply are exactly those who had a route from a source and then have none.
-  Those who had none to begin with are listed apart.
-- No other choice of valves that isolates the leak would spare any of them.
-- A report of a stuck valve changes only that valve. No segment shrinks, or has it on its edge.
-- Planning always ends.
+  No other choice of valves that isolates the leak would spare any of them.
+- Those who had no supply to begin with are listed apart. The two lists together have everyone who
+  ends up dry, and nobody who's still fed.
+- Each list is in the description's order, with no repeats.
+- A report of a stuck valve changes only that valve, and takes no pipe out of any segment. A refused
+  report changes nothing.
+- `Network.new`, `report_stuck` and `plan` always end, and never panic. They can run out of memory.
 
-Turning names into that numbered network, and the answer back into names, is only tested, as is the
-list of stuck valves in the segment. The tests compare whole plans with a slow model on 300 random
-towns. Refusing a bad description, reading JSON, printing and exit codes are tested by examples, and
-a script runs the built program on 200,000 pipes. Indexes are checked at run time where the compiler
-can't prove them.
+**The command.** It's proved that:
+
+- The plan is for the pipe that was named, in the network that the file's JSON stands for, with
+  every `--stuck` valve stuck open.
+- It only exits with 0 or 1 once it has printed that whole plan, and 0 means that the leak can be
+  isolated. The exception is `--help`, which exits with 0.
+- The printed plan has the verdict, and each list under its own heading with a line for each name,
+  and no other lines, whatever the names hold. It leaves out the segment's junctions. With `--json`,
+  the output stands for exactly the plan.
+
+The proofs rely on the claims of Stet's own libraries, such as those for JSON.
+
+**Only tested:**
+
+- The reason that a refusal gives, and its wording. Those are compared with a slow model on 1,500
+  random towns with careless additions.
+- That the definitions in the claims mean what the spec does. Whole plans are compared with a slow
+  model, which shares nothing with them, on random towns of up to 60 pipes.
+- The JSON's field names and defaults, reading the command line, that the command gives a plan for
+  good input, and exit codes 2 and 3. These are tested by examples.
+- Size. A script runs the built program on 200,000 pipes, once with all of them in one segment.
+  Nothing is proved about time or memory.
+
+Where the compiler keeps a run-time check on an index in the library's calls, it's proved never to
+fail. Reading and printing aren't proved free of panics.
