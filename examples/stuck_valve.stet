@@ -1,8 +1,6 @@
 // Uses the library: plans for a leak in the village, and again once a valve turns out to be stuck.
 
-import /src/description
-import /src/network { Network }
-import /src/plan { Plan }
+import valve_isolation { Description, Network, Plan }
 
 const village: [u8] = embed "village.json"
 
@@ -15,7 +13,7 @@ fn summary(plan: Plan) -> Text {
 }
 
 fn main() {
-  var network = Network(description.from_json(village))
+  var network = Network(Description.from_json(village))
   Console.print(summary(network.plan("north")))
 
   network.report_stuck("V3")

@@ -4,9 +4,7 @@ import cli
 import io
 import json
 import system
-import ./description
-import ./network { Network }
-import ./plan { Plan }
+import valve_isolation { Description, Network, Plan }
 import ./report
 
 // Says which valves isolate a leaking pipe, and who loses supply. Exits with 1 if no valves can.
@@ -30,7 +28,7 @@ fn make_plan(options: Options) -> Plan {
   // The plan is for the given leak, in the file's network, with every --stuck valve stuck open.
   claim before Network.plan(network, leak) {
     leak == options.leak and any io.read(path, _) returned contents {
-      path == options.network.path() and any description.from_json(source) returned described {
+      path == options.network.path() and any Description.from_json(source) returned described {
         source == contents and network.description == described.with_stuck(options.stuck)
       }
     }
@@ -38,7 +36,7 @@ fn make_plan(options: Options) -> Plan {
 
   claim if succeeds { last Network.plan returned plan and plan == result }
 
-  described = description.from_json(io.read(options.network.path()))
+  described = Description.from_json(io.read(options.network.path()))
   var network = Network(described)
   for at, valve in options.stuck {
     invariant network.description == described.with_stuck(options.stuck[..at])

@@ -1,0 +1,50 @@
+// Imports the library by its name, and so sees only what another project would.
+
+import valve_isolation {
+  BadPart,
+  Customer,
+  Description,
+  DuplicateName,
+  Network,
+  Pipe,
+  Plan,
+  Segment,
+  Shutdown,
+  Source,
+  UnknownName,
+  Unstoppable,
+  Valve,
+}
+
+fn farm() -> Description {
+  Description {
+    junctions: ["A", "B"],
+    pipes: [Pipe { id: "main", from: "A", to: "B" }],
+    valves: [Valve { id: "V1", pipe: "main", junction: "A", state: :open }],
+    sources: [Source { id: "well", junction: "A" }],
+    customers: [Customer { id: "barn", junctions: ["B"] }],
+  }
+}
+
+test "a caller can describe a network in code, and read all of either outcome" {
+  var network = Network(farm())
+  expect network.plan("main") == Plan {
+    leak: "main",
+    segment: Segment { pipes: ["main"], junctions: ["B"], stuck_valves: [] },
+    outcome: :isolated(Shutdown { close: ["V1"], losing_supply: ["barn"], already_dry: [] }),
+  }
+
+  network.report_stuck("V1")
+  expect network.plan("main").outcome == :impossible(Unstoppable { sources: ["well"] })
+}
+
+test "a caller can tell each refusal from the others" {
+  expect Network(Description { ..farm(), junctions: ["A", "B", "A"] })
+    fails DuplicateName { kind: :junction, name: "A" }
+  expect Network(Description { ..farm(), customers: [Customer { id: "barn" }] })
+    fails BadPart { kind: :customer, name: "barn", fault: :not_connected }
+
+  var network = Network(farm())
+  expect network.report_stuck("V2") fails UnknownName { kind: :valve, name: "V2" }
+  expect network.plan("lane") fails UnknownName { kind: :pipe, name: "lane" }
+}
