@@ -6,7 +6,7 @@ open. If no valves can stop the leak, it says so. Pressure isn't modeled.
 
 ## The command
 
-Build it with `stet release -o out/isolate`. Then:
+`stet release` builds it as out/isolate. Then:
 
     $ out/isolate examples/village.json north --stuck V3
     The leak in pipe north can be isolated.
@@ -51,8 +51,12 @@ For a valve partway along a main, split the main into two pipes at a junction.
 
 ## The library
 
+In your own project, run `stet add DIR water/valve_isolation`, where DIR is this folder. Then:
+
 ```stet
-var network = Network(description.from_json(village))
+import water/valve_isolation { Description, Network }
+
+var network = Network(Description.from_json(village))
 network.report_stuck("V3")
 match network.plan("north").outcome {
   :isolated(shutdown) => Console.print("close {shutdown.close.join(", ")}")
@@ -60,6 +64,7 @@ match network.plan("north").outcome {
 }
 ```
 
+[valve_isolation.stet](valve_isolation.stet) lists the types that you can import, and
 [src/network.stet](src/network.stet) has those calls. You can also build a
 [Description](src/description.stet) in code, and [src/plan.stet](src/plan.stet) has all that a plan
 holds. [examples/stuck_valve.stet](examples/stuck_valve.stet) is a whole program.

@@ -43,7 +43,7 @@ pub spec fn Description.with_stuck(self, stuck: [Text]) -> Description {
 Description is Json
 
 // An unknown field is refused, since a misspelled "state" would leave a closed valve open.
-pub fn from_json(source: [u8]) -> Description {
+pub fn Description.from_json(source: [u8]) -> Description fails json.Error {
   claim if succeeds { json.means_strictly(json.unmarked(source), result) }
 
   json.decode_strict<Description>(source)

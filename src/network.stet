@@ -59,7 +59,7 @@ fn Places.junction(self, name: Str) -> Size { @pipes.all.size + @junctions.numbe
 // The links go pipe by pipe, with one for each end.
 fn ends_of(pipe: Size) -> List<Size> { [2 * pipe, 2 * pipe + 1] }
 
-pub fn Network.new(description: Description) -> Network {
+pub fn Network.new(description: Description) -> Network fails DuplicateName | BadPart {
   // A description is accepted exactly if it's valid, and a refusal names a part that's at fault.
   claim succeeds == description.is_valid()
   claim if succeeds { result.description == description }
@@ -100,7 +100,7 @@ pub fn Network.new(description: Description) -> Network {
 
 // Records that the crew found the named valve stuck open, for every later plan. The crew is
 // believed even if the description says that the valve is closed.
-pub fn Network.report_stuck(edit self, valve: Str) {
+pub fn Network.report_stuck(edit self, valve: Str) fails UnknownName {
   // A report is taken for any valve that there is, and changes just that valve.
   claim succeeds == (old @description).valves.any(each => each.id == valve)
   claim if succeeds { @description == (old @description).with_stuck([valve]) }
@@ -126,7 +126,7 @@ pub fn Network.report_stuck(edit self, valve: Str) {
 }
 
 // Plans the shutdown for a leak in the named pipe.
-pub fn Network.plan(self, leak: Str) -> Plan {
+pub fn Network.plan(self, leak: Str) -> Plan fails UnknownName {
   // There's a plan for a leak in any pipe that there is.
   claim succeeds == @description.has_pipe(leak)
   claim if succeeds { result.leak == leak }

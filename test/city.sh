@@ -3,6 +3,10 @@
 # and a second reservoir behind a closed valve at the far end.
 set -eu
 
+work=$(mktemp -d)
+trap 'rm -rf "$work"' EXIT
+cd "$work"
+
 pipes=200000
 awk -v n=$pipes 'BEGIN {
   printf "{\"junctions\": [\"J0\""

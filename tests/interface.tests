@@ -1,19 +1,8 @@
 // Imports the library by its name, and so sees only what another project would.
 
 import valve_isolation {
-  BadPart,
-  Customer,
-  Description,
-  DuplicateName,
-  Network,
-  Pipe,
-  Plan,
-  Segment,
-  Shutdown,
-  Source,
-  UnknownName,
-  Unstoppable,
-  Valve,
+  BadPart, Customer, Description, DuplicateName, Network, Pipe, Plan, Segment, Shutdown, Source,
+  UnknownName, Unstoppable, Valve,
 }
 
 fn farm() -> Description {
@@ -39,10 +28,16 @@ test "a caller can describe a network in code, and read all of either outcome" {
 }
 
 test "a caller can tell each refusal from the others" {
-  expect Network(Description { ..farm(), junctions: ["A", "B", "A"] })
-    fails DuplicateName { kind: :junction, name: "A" }
-  expect Network(Description { ..farm(), customers: [Customer { id: "barn" }] })
-    fails BadPart { kind: :customer, name: "barn", fault: :not_connected }
+  expect Network(Description { ..farm(), junctions: ["A", "B", "A"] }) fails DuplicateName {
+    kind: :junction,
+    name: "A",
+  }
+
+  expect Network(Description { ..farm(), customers: [Customer { id: "barn" }] }) fails BadPart {
+    kind: :customer,
+    name: "barn",
+    fault: :not_connected,
+  }
 
   var network = Network(farm())
   expect network.report_stuck("V2") fails UnknownName { kind: :valve, name: "V2" }

@@ -1,4 +1,4 @@
-import ./plan { Segment, Shutdown, Unstoppable }
+import valve_isolation { Segment, Shutdown, Unstoppable }
 
 test "a shutdown shows each of its lists, and says so if nobody loses supply" {
   plan = Plan {

@@ -1,6 +1,6 @@
 import server/scenarios { CommandResult, run_command, start_command, write_file }
 
-const village_json: [u8] = embed "../examples/village.json"
+const village_json: [u8] = embed "../../examples/village.json"
 
 fn with_village(scene: fn()) {
   scenarios.run(main, autostart: false, () => {

@@ -28,9 +28,10 @@ fn make_plan(options: Options) -> Plan {
   // The plan is for the given leak, in the file's network, with every --stuck valve stuck open.
   claim before Network.plan(network, leak) {
     leak == options.leak and any io.read(path, _) returned contents {
-      path == options.network.path() and any Description.from_json(source) returned described {
-        source == contents and network.description == described.with_stuck(options.stuck)
-      }
+      path == options.network.path()
+        and any Description.from_json(source) returned described {
+          source == contents and network.description == described.with_stuck(options.stuck)
+        }
     }
   }
 

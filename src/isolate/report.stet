@@ -2,7 +2,7 @@
 
 import printf
 import unicode
-import ./plan { Plan }
+import valve_isolation { Plan }
 
 part proofs/report
 
