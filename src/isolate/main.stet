@@ -4,6 +4,7 @@ import cli
 import io
 import json
 import system
+import tasks
 import valve_isolation { Description, Network, Plan }
 import ./report
 
@@ -61,13 +62,17 @@ fn main() -> u8 {
   claim before make_plan(options) { last cli.read<Options> returned given and given == options }
 
   // It only exits with 0 or 1 once it has printed the whole plan, and the code says which outcome.
-  claim if result == exit_isolated or result == exit_impossible {
+  // These are the numbers that the README gives, so that a slip in the constants is caught.
+  claim if result == 0 or result == 1 {
     any make_plan(options) returned plan {
-      (result == exit_isolated) == (plan.outcome is :isolated(_))
+      (result == 0) == (plan.outcome is :isolated(_))
         and io.printed() is some(out)
         and shows(out, plan, options.as_json)
     }
   }
+
+  // That claim is about what main returns, so nothing but --help may end the program another way.
+  claim never uses tasks.Exit except [cli.read]
 
   options = cli.read<Options>("isolate") catch e { return cli.report(e) }
   plan = make_plan(options) catch e { return report_error(exit_bad_input, "{e}") }
