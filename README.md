@@ -102,6 +102,7 @@ short files: [src/validity.stet](src/validity.stet) says which descriptions are 
   every `--stuck` valve stuck open.
 - It only exits with 0 or 1 once it has printed that whole plan, and 0 means that the leak can be
   isolated. The exception is `--help`, which exits with 0.
+- It only gives 2 if it couldn't read the command line or make a plan, and 3 if printing failed.
 - The printed plan has the verdict, and each list under its own heading with a line for each name,
   and no other lines, whatever the names hold. It leaves out the segment's junctions. With `--json`,
   the output stands for exactly the plan.
@@ -114,8 +115,8 @@ The proofs rely on the claims of Stet's own libraries, such as those for JSON.
   random towns with careless additions.
 - That the definitions in the claims mean what the spec does. Whole plans are compared with a slow
   model, which shares nothing with them, on random towns of up to 60 pipes.
-- The JSON's field names and defaults, reading the command line, that the command gives a plan for
-  good input, and exit codes 2 and 3. These are tested by examples.
+- The JSON's field names and defaults, reading the command line, that the command makes a plan for
+  good input, and that another project can use the library. These are tested by examples.
 - Size. A script runs the built program on 200,000 pipes, once with all of them in one segment.
   Nothing is proved about time or memory.
 

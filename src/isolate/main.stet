@@ -71,7 +71,13 @@ fn main() -> u8 {
     }
   }
 
-  // That claim is about what main returns, so nothing but --help may end the program another way.
+  // It only gives another code if the step that the code blames has failed.
+  claim result == 0
+    or result == 1
+    or (result == 2 and (cli.read<Options> failed or make_plan failed))
+    or (result == 3 and io.write_stdout failed)
+
+  // Those claims are about what main returns, so only --help may end the program another way.
   claim never uses tasks.Exit except [cli.read]
 
   options = cli.read<Options>("isolate") catch e { return cli.report(e) }
