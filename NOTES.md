@@ -13,7 +13,12 @@
   nobody takes them to have water.
 - **Should names that a crew can't tell apart on paper be refused?** They're accepted, since the
   spec sets no rule for names. So a valve whose name is empty prints as a blank line, and `V3` with
-  a trailing space looks just like `V3`. The heading's count and the JSON are still exact.
+  a trailing space looks just like `V3`. If a network has both, `--stuck V3` may mark the wrong one,
+  and the plan then still relies on the stuck valve. The heading's count and the JSON are exact.
+  Refusing such names would stop that, but one untidy record would then hold up every plan. Printing
+  them in quotes would refuse nothing, but wouldn't help with letters that look alike.
+- **Should the printed plan list the segment's junctions?** It doesn't, since the spec defines the
+  segment as pipe. The library's plan and the JSON have them.
 
 ## Rules that must always hold
 

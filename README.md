@@ -105,7 +105,8 @@ short files: [src/validity.stet](src/validity.stet) says which descriptions are 
 - It only gives 2 if it couldn't read the command line or make a plan, and 3 if printing failed.
 - The printed plan has the verdict, and each list under its own heading with a line for each name,
   and no other lines, whatever the names hold. It leaves out the segment's junctions. With `--json`,
-  the output stands for exactly the plan.
+  the output stands for exactly the plan. Only the JSON tells every name apart: on the page, an
+  empty name is a blank line, and two names can look alike.
 
 The proofs rely on the claims of Stet's own libraries, such as those for JSON.
 
