@@ -43,3 +43,18 @@ test "a caller can tell each refusal from the others" {
   expect network.report_stuck("V2") fails UnknownName { kind: :valve, name: "V2" }
   expect network.plan("lane") fails UnknownName { kind: :pipe, name: "lane" }
 }
+
+fn lone_pipe(id: Str) -> Description {
+  Description {
+    junctions: ["A", "B"],
+    pipes: [Pipe { id, from: "A", to: "B" }],
+    valves: [],
+    sources: [],
+    customers: [],
+  }
+}
+
+test "a description that's built in code can't hide a character in a name" {
+  expect Network(lone_pipe("main")).plan("main").leak == "main"
+  expect Network(lone_pipe("main ")) fails BadPart { kind: :pipe, name: "main ", .. }
+}

@@ -96,3 +96,86 @@ test "a plan that can't be printed exits with 3" with scenarios {
     expect process.wait_for_exit(1m) == 3
   })
 }
+
+// Runs the command on the village, with each of these names changed wherever it's mentioned. The
+// new names are written as in JSON.
+fn run_renamed(changes: [(Str, Str)], arguments: Str) -> CommandResult {
+  var renamed = copy village_json
+  for (from, to) in changes { renamed = renamed.replace("\"{from}\"", "\"{to}\"") }
+  write_file("renamed", renamed)
+  run_command("renamed {arguments}")
+}
+
+test "a valve can't pass for another by a trailing space" with scenarios {
+  with_village(() => {
+    expect run_renamed([("V3", "V8 ")], "north --stuck V8")
+      == refused(`valve "V8 ": its name has U+0020 where a crew can't see it`)
+  })
+}
+
+test "a valve with an empty name is refused" with scenarios {
+  with_village(() => {
+    expect run_renamed([("V3", "")], "north") == refused(`valve "": its name is empty`)
+  })
+}
+
+test "a hidden character is refused far from the leak, and with --json too" with scenarios {
+  with_village(() => {
+    expect run_renamed([("V8", `V\u200b8`)], "north --json")
+      == refused("valve \"V\u{200b}8\": its name has U+200B where a crew can't see it")
+  })
+}
+
+test "a pipe's name can't hide a character either" with scenarios {
+  with_village(() => {
+    expect run_renamed([("track", `farm\u00a0track`)], "north")
+      == refused("pipe \"farm\u{a0}track\": its name has U+00A0 where a crew can't see it")
+    expect run_renamed([("track", " track")], "north")
+      == refused(`pipe " track": its name has U+0020 where a crew can't see it`)
+  })
+}
+
+test "a refusal blames the first hidden character" with scenarios {
+  with_village(() => {
+    expect run_renamed([("V2", `V\u00072 `)], "north")
+      == refused(`valve "V\x072 ": its name has U+0007 where a crew can't see it`)
+  })
+}
+
+test "a name may have accents and inner spaces, and its case matters" with scenarios {
+  stdout = """
+    The leak in pipe north can be isolated.
+
+    Valves to close (3):
+      Mühlweg 2
+      V6
+      V7
+
+    Customers who lose supply (3):
+      bakery
+      school
+      farm
+
+    Pipes in the segment (2):
+      north
+      south
+
+    Stuck valves in the segment (1):
+      mühlweg 2
+
+    """
+  with_village(() => {
+    expect run_renamed([("V2", "Mühlweg 2"), ("V3", "mühlweg 2")], `north --stuck "mühlweg 2"`)
+      == CommandResult { stdout }
+  })
+}
+
+test "an untidy customer, junction or source doesn't hold up a plan" with scenarios {
+  plan = `{"leak":"north","segment":{"pipes":["north"],"junctions":[],"stuck_valves":[]},`
+    + `"outcome":{"status":"isolated","close":["V2","V3"],"losing_supply":["bakery "],`
+    + `"already_dry":[]}}`
+  with_village(() => {
+    expect run_renamed([("bakery", "bakery "), ("C", `C\t`), ("reservoir", "")], "north --json")
+      == CommandResult { stdout: "{plan}\n" }
+  })
+}
