@@ -2,6 +2,7 @@
 
 import json { Json }
 import ./graph { Steps }
+import ./legibility { is_legible }
 import ./names { Kind, are_distinct }
 import ./plan { Segment }
 

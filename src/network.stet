@@ -3,6 +3,7 @@
 import ./description { Customer, Description, Part, Valve, ValveState, covers }
 import ./graph { Graph, Link }
 import ./isolation { Joint, Layout, lists }
+import ./legibility { is_legible }
 import ./names { DuplicateName, Kind, Names, UnknownName, is_repeated }
 import ./plan { Plan, Segment, Shutdown, Unstoppable }
 
@@ -30,6 +31,9 @@ pub type Network {
   claim are_fitted(@description, @layout.joints, @valve_on, @link_of)
   claim are_sources_of(@description, @layout.sources)
   claim are_customers_of(@description, @layout.customers)
+
+  // However it was made, it has no pipe or valve whose name a crew can't read back.
+  claim @description.has_legible_names()
 
 // A part of the description that doesn't fit with the rest.
 pub data BadPart { kind: Kind, name: Text, fault: Fault }
@@ -130,6 +134,11 @@ pub fn Network.plan(self, leak: Str) -> Plan fails UnknownName {
   // There's a plan for a leak in any pipe that there is.
   claim succeeds == @description.has_pipe(leak)
   claim if succeeds { result.leak == leak }
+
+  // The crew can read back the name of every pipe and valve in it.
+  claim if succeeds {
+    every name in result.pipes_and_valves() { is_legible(name) }
+  }
 
   // The segment is all that no valve can part from the leak.
   claim if succeeds { @description.is_segment_of(leak, result.segment) }

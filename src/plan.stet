@@ -18,5 +18,11 @@ pub data Shutdown {
 // No working valve lies between these sources and the leak.
 pub data Unstoppable { sources: List<Text> }
 
+// The names that a crew may have to give back.
+pub spec fn Plan.pipes_and_valves(self) -> [Text] {
+  close = if @outcome is :isolated(shutdown) { shutdown.close } else { [] }
+  [@leak] + @segment.pipes + @segment.stuck_valves + close
+}
+
 Plan is Json
 Outcome is Json { tag = :member("status") }

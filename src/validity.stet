@@ -3,10 +3,16 @@ part of description
 
 pub spec fn Description.is_valid(self) -> Bool {
   (every kind: Kind { are_distinct(@names(kind)) })
+    and @has_legible_names()
     and (every pipe in @pipes { @pipe_fits(pipe) })
     and (every number in 0..@valves.size { @valve_fits(number) })
     and (every source in @sources { @source_fits(source) })
     and every customer in @customers { @customer_fits(customer) }
+}
+
+// A crew only gives back the names of pipes and valves, so the other kinds' names are free.
+pub spec fn Description.has_legible_names(self) -> Bool {
+  (every pipe in @pipes { is_legible(pipe.id) }) and every valve in @valves { is_legible(valve.id) }
 }
 
 // A part of this kind, and with this name, doesn't fit with the rest.

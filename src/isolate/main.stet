@@ -37,6 +37,7 @@ fn make_plan(options: Options) -> Plan {
   }
 
   claim if succeeds { last Network.plan returned plan and plan == result }
+  claim if succeeds { report.has_exact_names(result) }
 
   described = Description.from_json(io.read(options.network.path()))
   var network = Network(described)
@@ -54,7 +55,10 @@ fn report_error(exit_code: u8, message: Str) -> u8 {
 }
 
 spec fn shows(out: [u8], plan: Plan, as_json: Bool) -> Bool {
-  if not as_json { return out.parts('\n') == report.lines_for(plan) + [[]] }
+  if not as_json {
+    return out.parts('\n') == report.lines_for(plan) + [[]] and report.has_exact_names(plan)
+  }
+
   out.last() == '\n' and json.spells(out[..out.size - 1], plan)
 }
 

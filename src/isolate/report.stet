@@ -40,8 +40,18 @@ spec fn listing_if_any(title: Str, names: [Text]) -> [[u8]] {
 
 // A name as it's printed. Each character that could disturb the page is replaced.
 spec fn shown(name: Str) -> [u8] {
+  claim result == name.bytes or name.chars.remaining().any(c => c.is_unsafe_to_print()) by {
+    chars_are_code_points(name)
+    unicode.utf8_round_trips_text(name)
+  }
+
   unicode.utf8_of_chars(name.chars.remaining()
     .map(c => if c.is_unsafe_to_print() { 0xfffd } else { Int(c) }))
+}
+
+// Every pipe and valve is printed by its own name, byte for byte.
+pub spec fn has_exact_names(plan: Plan) -> Bool {
+  every name in plan.pipes_and_valves() { shown(name) == name.bytes }
 }
 
 spec fn has_line_for_each(lines: [[u8]], names: [Text]) -> Bool {
