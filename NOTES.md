@@ -2,12 +2,11 @@
 
 ## Open questions about the spec
 
-- **Should names that a crew can't tell apart on paper be refused?** They're accepted, since the
-  spec sets no rule for names. So a valve whose name is empty prints as a blank line, and `V3` with
-  a trailing space looks just like `V3`. If a network has both, `--stuck V3` may mark the wrong one,
-  and the plan then still relies on the stuck valve. The heading's count and the JSON are exact.
-  Refusing such names would stop that, but one untidy record would then hold up every plan. Printing
-  them in quotes would refuse nothing, but wouldn't help with letters that look alike.
+- **Should the rule for names go further?** It lets two things through that a crew can't see. U+2800,
+  the blank Braille pattern, prints as a gap, though Unicode counts it as neither white space nor
+  invisible. And `ü` can be one character, or `u` and a combining mark, so two valves can both read
+  `Mühlweg`. Copying such a name exactly gives the right part, but retyping it may give the other.
+  Both are accepted, since every network without a name that rule 9 refuses has to keep its plans.
 
 ## Rules that must always hold
 
@@ -21,6 +20,11 @@
 7. A name that matches nothing, or that two parts of one kind share, is refused and never guessed at.
 8. The printed plan shows me every valve, customer, source and pipe that the plan has, each on its
    own line under the right heading.
+9. A description is refused if any pipe's or valve's name is empty, begins or ends with a space, or
+   has any other white space, an invisible character, or one that the printed plan would replace.
+   No other name is refused for what it holds, so an untidy billing record never holds up a shutdown.
+10. Every pipe and valve in a printed plan is shown by its exact name, with nothing hidden in it, so
+    the name that I copy from the page means that part and no other.
 
 ## Other rules
 
@@ -32,13 +36,13 @@
 - A stuck report overrides a record of closed. The valve then counts as open, both before and after
   the shutdown.
 - Water doesn't pass through a customer from one connection to another.
-- Names are matched exactly. Two parts of one kind can't share a name, but a pipe and a junction can.
+- Two parts of one kind can't share a name, but a pipe and a junction can.
 - A description is refused if it has an unknown name or field, a missing list, a customer with no
-  connection, or two valves on one end of a pipe. Only the first fault is reported.
+  connection, or two valves on one end of a pipe. Of several faults, any one may be reported.
 - A pipe may loop back to its own junction, and can then have two valves there.
 - Customers who already had no supply don't "lose" it, and are listed apart. That list has all of
   those in the network, near the leak or not.
 - Every list in a plan is in the description's order.
 - The printed plan leaves out the segment's junctions. The library's plan and the JSON have them.
-- In the printed plan, a control character, a line separator or a direction mark in a name is shown
-  as U+FFFD. The JSON has exact names.
+- In the printed plan, a control character, a line separator or a direction mark in a customer's or a
+  source's name is shown as U+FFFD. The JSON has exact names.

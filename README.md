@@ -49,6 +49,31 @@ A network is a JSON object with five lists, as in [examples/village.json](exampl
 
 For a valve partway along a main, split the main into two pipes at a junction.
 
+### Names
+
+A crew reads the names of pipes and valves off the page, and gives them back. So the command and the
+library refuse a description if any pipe's or valve's name, however far from the leak:
+
+- is empty,
+- begins or ends with a space (U+0020), or
+- has anywhere in it another white space character (Unicode's White_Space), an invisible one
+  (Unicode's Default_Ignorable_Code_Point), or one that the printed plan would replace with U+FFFD,
+  such as a control character.
+
+The refusal says `its name is empty`, or gives the first character at fault:
+
+    isolate: valve "V8 ": its name has U+0020 where a crew can't see it
+
+Names are never trimmed or corrected, and are matched exactly. The rule has limits:
+
+- It leaves the names of junctions, sources and customers free, since an untidy billing record
+  mustn't hold up a shutdown.
+- Visible characters that look alike, such as O and 0, are accepted. So are both of Unicode's ways to
+  write `ü`, several spaces in a row inside a name, and symbols that print as a gap, such as U+2800.
+  Two names that differ only in those ways are still easy to mix up.
+
+To give the command a name that begins with a dash, write `--stuck=-V3`, or put `--` before the pipe.
+
 ## The library
 
 In your own project, run `stet add DIR water/valve_isolation`, where DIR is this folder. Then:
@@ -71,15 +96,18 @@ holds. [examples/stuck_valve.stet](examples/stuck_valve.stet) is a whole program
 
 ## What's proved, and what's tested
 
-The claims are about the network as you described it, by name. They take their meaning from two
-short files: [src/validity.stet](src/validity.stet) says which descriptions are valid, and
+The claims are about the network as you described it, by name. They take their meaning from three
+short files: [src/validity.stet](src/validity.stet) says which descriptions are valid,
+[src/legibility.stet](src/legibility.stet) says which names a crew can read back, and
 [src/supply.stet](src/supply.stet) says where water gets to.
 
 **The library.** For every description, series of stuck reports and leak, it's proved that:
 
 - A description is accepted exactly if it's valid. No two parts of one kind share a name, every name
-  that's mentioned exists, each valve has an end of its pipe to itself, and each customer has a
-  connection. A refusal names a part that's at fault, or a name that's used twice.
+  that's mentioned exists, each valve has an end of its pipe to itself, each customer has a
+  connection, and each pipe's and valve's name meets the rule above. A refusal names a part that's
+  at fault, or a name that's used twice.
+- Every pipe and valve in a plan has a name that meets that rule.
 - Any pipe gets a plan, and a report is taken for any valve. Other names are refused.
 - With the listed valves closed, no route is left from any source to the leak.
 - A leak is only called impossible if no choice of valves would isolate it, and the sources that
@@ -105,15 +133,19 @@ short files: [src/validity.stet](src/validity.stet) says which descriptions are 
 - It only gives 2 if it couldn't read the command line or make a plan, and 3 if printing failed.
 - The printed plan has the verdict, and each list under its own heading with a line for each name,
   and no other lines, whatever the names hold. It leaves out the segment's junctions. With `--json`,
-  the output stands for exactly the plan. Only the JSON tells every name apart: on the page, an
-  empty name is a blank line, and two names can look alike.
+  the output stands for exactly the plan.
+- Every pipe and valve is printed by its exact name, byte for byte. Only the JSON is sure to have
+  the exact names of customers and sources.
 
 The proofs rely on the claims of Stet's own libraries, such as those for JSON.
 
 **Only tested:**
 
-- The reason that a refusal gives, and its wording. Those are compared with a slow model on 1,500
+- The reason that a refusal gives, and its wording. Those are compared with a slow model on 2,500
   random towns with careless additions.
+- Which characters are white space or invisible. The code and the claims both ask Stet's libraries,
+  so every character in Unicode is tried in a name, against lists of the model's own.
+- That what a reader sees of a name is enough to give it back. That's tried on random untidy names.
 - That the definitions in the claims mean what the spec does. Whole plans are compared with a slow
   model, which shares nothing with them, on random towns of up to 60 pipes.
 - The JSON's field names and defaults, reading the command line, that the command makes a plan for

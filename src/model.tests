@@ -168,10 +168,12 @@ fn faults(town: Description) -> List<Text> {
     + repeats("source", town.sources.map(source => source.id))
     + repeats("customer", town.customers.map(customer => customer.id))
   for pipe in town.pipes {
+    found += illegible("pipe", pipe.id)
     found += unknown("pipe \"{pipe.id}\"", "junction", [pipe.from, pipe.to], town.junctions)
   }
 
   for valve in town.valves {
+    found += illegible("valve", valve.id)
     part = "valve \"{valve.id}\""
     missing = unknown(part, "pipe", [valve.pipe], pipes)
       + unknown(part, "junction", [valve.junction], town.junctions)
@@ -214,16 +216,57 @@ fn unknown(part: Str, kind: Str, used: [Text], known: [Text]) -> List<Text> {
   used.filter(name => not known.has(name)).map(name => "{part}: there's no {kind} named \"{name}\"")
 }
 
-// Adds one part, whose names may be repeated, unknown or harmless.
+fn illegible(kind: Str, name: Str) -> List<Text> {
+  part = "{kind} \"{name}\""
+  if name == "" { return ["{part}: its name is empty"] }
+  codes = name.chars.map(c => Int(c))
+  for at, code in codes {
+    is_inner_space = code == 0x20 and 0 < at < codes.size - 1
+    if (is_white_space(code) and not is_inner_space) or is_invisible(code) or is_replaced(code) {
+      return ["{part}: its name has U+{code.hex(4).upper_ascii()} where a crew can't see it"]
+    }
+  }
+
+  []
+}
+
+// Unicode's White_Space.
+fn is_white_space(code: Int) -> Bool {
+  code is 0x9..=0xd | 0x20 | 0x85 | 0xa0 | 0x1680
+    or code is 0x2000..=0x200a | 0x2028 | 0x2029 | 0x202f | 0x205f | 0x3000
+}
+
+// Unicode's Default_Ignorable_Code_Point.
+fn is_invisible(code: Int) -> Bool {
+  code is 0xad | 0x34f | 0x61c | 0x115f | 0x1160 | 0x17b4 | 0x17b5 | 0x180b..=0x180f
+    or code is 0x200b..=0x200f | 0x202a..=0x202e | 0x2060..=0x206f | 0x3164
+    or code is 0xfe00..=0xfe0f | 0xfeff | 0xffa0 | 0xfff0..=0xfff8
+    or code is 0x1bca0..=0x1bca3 | 0x1d173..=0x1d17a | 0xe0000..=0xe0fff
+}
+
+// What else the printed plan replaces: controls, and Stet's stand-ins for bytes that aren't UTF-8.
+fn is_replaced(code: Int) -> Bool { code is 0..=0x1f | 0x7f..=0x9f | 0x10fe80..=0x10feff }
+
+// Now and then, a name is lost or picks up stray characters, some of which are harmless.
+fn smudged(edit rng: random.Rng, name: Str) -> Text {
+  strays: List<Text> = ["", "", " ", " ", "ü", "\t", "\u{7}", "\u{a0}", "\u{200b}", "\u{e0041}"]
+  match rng.below(16) {
+    0 => ""
+    1..=3 => one_of(edit rng, strays) + name + one_of(edit rng, strays) + one_of(edit rng, strays)
+    else => name
+  }
+}
+
+// Adds one part, whose names may be repeated, unknown, illegible or harmless.
 fn add_careless_part(edit rng: random.Rng, edit town: Description) {
-  id = "{rng.below(16)}"
+  id = smudged(edit rng, "{rng.below(16)}")
   a = "{rng.below(6)}"
   b = "{rng.below(6)}"
   match rng.below(6) {
     0 => town.junctions.push(id)
     1 => town.pipes.push(Pipe { id, from: a, to: b })
     2 | 3 => town.valves.insert(rng.below(town.valves.size + 1), Valve {
-      id: "{rng.below(60)}",
+      id: smudged(edit rng, "{rng.below(60)}"),
       pipe: a,
       junction: b,
     })
@@ -238,7 +281,7 @@ fn add_careless_part(edit rng: random.Rng, edit town: Description) {
 
 test "a town is refused just if it has a fault, and the message gives one that it has" {
   var rng = random.new(2), accepted = 0, messages = List<Text>()
-  for _ in 0..1500 {
+  for _ in 0..2500 {
     var town = random_town(edit rng)
     for _ in 0..=rng.below(2) { add_careless_part(edit rng, edit town) }
     _ = Network(town) catch e {
@@ -264,7 +307,22 @@ test "a town is refused just if it has a fault, and the message gives one that i
     "doesn't end at",
     "already has a valve",
     "isn't connected",
+    "is empty",
+    "U+0020",
+    "U+00A0",
+    "U+E0041",
   ] {
     expect messages.count(message => message.contains(words)) >= 10
+  }
+}
+
+test "every character in Unicode is allowed in a name or refused as the model says" {
+  var town = Description { junctions: ["A"], pipes: [], valves: [], sources: [], customers: [] }
+  for code in 0..=0x10ffff {
+    c = Char.of(u32(code)) else continue
+    town.pipes = [Pipe { id: "P{c}1", from: "A", to: "A" }]
+    var messages = List<Text>()
+    _ = Network(town) catch e { messages.push("{e}") }
+    expect messages == illegible("pipe", town.pipes[0].id)
   }
 }

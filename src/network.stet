@@ -3,7 +3,7 @@
 import ./description { Customer, Description, Part, Valve, ValveState, covers }
 import ./graph { Graph, Link }
 import ./isolation { Joint, Layout, lists }
-import ./legibility { is_legible }
+import ./legibility { first_hidden_char, is_legible }
 import ./names { DuplicateName, Kind, Names, UnknownName, is_repeated }
 import ./plan { Plan, Segment, Shutdown, Unstoppable }
 
@@ -35,10 +35,16 @@ pub type Network {
   // However it was made, it has no pipe or valve whose name a crew can't read back.
   claim @description.has_legible_names()
 
-// A part of the description that doesn't fit with the rest.
+// A part of the description that doesn't fit with the rest, or whose name a crew can't read back.
 pub data BadPart { kind: Kind, name: Text, fault: Fault }
 
-pub type Fault = unknown(UnknownName) | not_at_pipe_end | pipe_end_taken | not_connected
+pub type Fault =
+  | unknown(UnknownName)
+  | not_at_pipe_end
+  | pipe_end_taken
+  | not_connected
+  | empty_name
+  | hidden_char(Char)
 
 BadPart is Shown {
   fn text(self) -> Text {
@@ -47,6 +53,8 @@ BadPart is Shown {
       :not_at_pipe_end => "its pipe doesn't end at its junction"
       :pipe_end_taken => "that end of its pipe already has a valve, so add a pipe between the two"
       :not_connected => "it isn't connected to any pipe or junction"
+      :empty_name => "its name is empty"
+      :hidden_char(c) => "its name has U+{Int(c).hex(4).upper_ascii()} where a crew can't see it"
     }
 
     "{@kind.name} \"{@name}\": {reason}"
@@ -68,9 +76,15 @@ pub fn Network.new(description: Description) -> Network fails DuplicateName | Ba
   claim succeeds == description.is_valid()
   claim if succeeds { result.description == description }
   claim if fails DuplicateName(twice) { is_repeated(description.names(twice.kind), twice.name) }
-  claim if fails BadPart(bad) { description.has_misfit(bad.kind, bad.name) }
+  claim if fails BadPart(bad) {
+    description.has_misfit(bad.kind, bad.name) or description.has_illegible(bad.kind, bad.name)
+  }
+
   claim terminates
   claim never panics
+
+  for pipe in description.pipes { check_legible(:pipe, pipe.id) }
+  for valve in description.valves { check_legible(:valve, valve.id) }
 
   places = Places {
     pipes: Names(:pipe, description.pipes.map(pipe => pipe.id)),
@@ -310,6 +324,14 @@ fn Network.valves_on(self, links: [Size]) -> List<Size> {
 
   valves = links.map(link => @valve_on[link] else panic("a plan only names links that have valves"))
   valves.sorted()
+}
+
+fn check_legible(kind: Kind, name: Str) {
+  claim succeeds == is_legible(name)
+  claim if fails BadPart(bad) { bad.kind == kind and bad.name == name }
+
+  if name.is_empty() { fail BadPart { kind, name, fault: :empty_name } }
+  if first_hidden_char(name) is some(c) { fail BadPart { kind, name, fault: :hidden_char(c) } }
 }
 
 // Looks up a name that a part mentions, and blames that part if there's no such name.

@@ -15,6 +15,11 @@ pub spec fn Description.has_legible_names(self) -> Bool {
   (every pipe in @pipes { is_legible(pipe.id) }) and every valve in @valves { is_legible(valve.id) }
 }
 
+// A part of this kind has this name, which a crew would have to read back and can't.
+pub spec fn Description.has_illegible(self, kind: Kind, name: Text) -> Bool {
+  kind is :pipe | :valve and @names(kind).has(name) and not is_legible(name)
+}
+
 // A part of this kind, and with this name, doesn't fit with the rest.
 pub spec fn Description.has_misfit(self, kind: Kind, name: Text) -> Bool {
   match kind {

@@ -56,5 +56,11 @@ fn lone_pipe(id: Str) -> Description {
 
 test "a description that's built in code can't hide a character in a name" {
   expect Network(lone_pipe("main")).plan("main").leak == "main"
-  expect Network(lone_pipe("main ")) fails BadPart { kind: :pipe, name: "main ", .. }
+  expect Network(lone_pipe("main ")) fails BadPart {
+    kind: :pipe,
+    name: "main ",
+    fault: :hidden_char(' '),
+  }
+
+  expect Network(lone_pipe("")) fails BadPart { kind: :pipe, name: "", fault: :empty_name }
 }
