@@ -30,6 +30,7 @@ proof fn picks<T: Exact>(
   if items.last() is some(last) {
     spec before = items[..items.size - 1]
     if test(last) {
+      // The numbers ascend, so the last one is this item's.
       prove numbers.last() == before.size
       picks(before, numbers[..numbers.size - 1], test, name, all)
     } else {

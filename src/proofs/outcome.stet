@@ -128,6 +128,8 @@ proof fn Network.named_if_dry(
     @layout.open_after([]),
     @layout.sources,
   )
+
+  // No two customers share a name, so being listed by number and by name are the same.
   prove every i, name in @customers.all { shutdown.already_dry.has(i) == dry.has(name) }
 }
 
