@@ -2,21 +2,23 @@
 
 ## Open questions about the spec
 
-- **Should the rule for names go further?** It lets two things through that a crew can't see. U+2800,
-  the blank Braille pattern, prints as a gap, though Unicode counts it as neither white space nor
-  invisible. And `ü` can be one character, or `u` and a combining mark, so two valves can both read
-  `Mühlweg`. Copying such a name exactly gives the right part, but retyping it may give the other.
-  Both are accepted, since every network without a name that rule 9 refuses has to keep its plans.
+- **Should a second plan know which valves the crew has already opened?** Each plan starts from the
+  network as it was when the job began. If the crew opens a back-feed and then finds a valve stuck,
+  the segment may grow up to the opened valve, which then feeds the leak. The new plan takes that
+  valve to be closed, and so doesn't list it. For now, README.md tells the crew to close again any
+  valve that they opened and that the new plan doesn't list to open.
 
 ## Rules that must always hold
 
-1. Once I've closed the listed valves, no route is left from any source to the leak.
+1. Once I've closed and opened the listed valves, no route is left from any source to the leak, or
+   to any pipe or junction that was dry before.
 2. I'm told that a leak can't be isolated exactly when closing every working valve wouldn't do it.
 3. The segment is all the pipe that can be reached from the leak without passing a working or a
    closed valve, and no more.
-4. I'm only sent to valves on the segment's edge, and never to one that's stuck or already closed.
+4. I'm only sent to close valves on the segment's edge, and never one that's stuck or already closed.
 5. Everyone who loses supply is on the list, however far away, and nobody who's still fed is.
-6. Nobody loses supply whom another choice of valves could have spared.
+6. Nobody loses supply whom another choice of valves to close could have spared. If I ask for a
+   back-feed, nor does anyone whom a back-feed that keeps rule 1 could have spared.
 7. A name that matches nothing, or that two parts of one kind share, is refused and never guessed at.
 8. The printed plan shows me every valve, customer, source and pipe that the plan has, each on its
    own line under the right heading.
@@ -25,16 +27,28 @@
    No other name is refused for what it holds, so an untidy billing record never holds up a shutdown.
 10. Every pipe and valve in a printed plan is shown by its exact name, with nothing hidden in it, so
     the name that I copy from the page means that part and no other.
+11. I'm only sent to open a valve if I ask for a back-feed, and only one that's closed, isn't locked,
+    and is needed: leaving it closed would cut off another customer.
+12. Everyone who'd lose supply without the back-feed is listed either as back-fed or as losing
+    supply, and nobody else is on either list.
+13. Asking for a back-feed doesn't change the segment, the valves to close, the already dry or the
+    exit code.
+14. A valve that I've said to keep closed stays locked until it's reported stuck open. A refused
+    request changes nothing, and nor does making a plan.
 
 ## Other rules
 
 - Every working valve on the segment's edge is listed, even with no source behind it, since a dead
   end would otherwise drain into the trench.
 - A valve with the segment on both sides, such as one with a bypass, isn't listed.
-- A closed valve is never opened to bring in another feed, and a source can only be shut off by a
-  valve. So give a pump or a tank's outlet a valve if it can be stopped.
-- A stuck report overrides a record of closed. The valve then counts as open, both before and after
-  the shutdown.
+- A source can only be shut off by a valve. So give a pump or a tank's outlet a valve if it can be
+  stopped.
+- A stuck report overrides a record of closed or locked. The valve then counts as open, both before
+  and after the shutdown, so a main that it feeds doesn't count as dry.
+- The command takes every `--stuck` before any `--keep-closed`, and looks up the leak last. Of
+  several bad names, it reports the first in that order.
+- The rule for names goes no further than rule 9. U+2800, which prints as a gap, and both ways of
+  writing `ü` are accepted.
 - Water doesn't pass through a customer from one connection to another.
 - Two parts of one kind can't share a name, but a pipe and a junction can.
 - A description is refused if it has an unknown name or field, a missing list, a customer with no
