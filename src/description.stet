@@ -22,7 +22,8 @@ pub data Pipe { id: Text, from: Text, to: Text }
 // A valve sits at one end of a pipe, between the pipe and the junction there.
 pub data Valve { id: Text, pipe: Text, junction: Text, state: ValveState = :open }
 
-pub type ValveState = open | closed | stuck_open
+// A locked valve counts as closed, and must never be opened.
+pub type ValveState = open | closed | locked_closed | stuck_open
 
 pub data Source { id: Text, junction: Text }
 

@@ -7,7 +7,11 @@ test "the example file describes the village" {
 }
 
 test "a valve's state is read" {
-  (word, state) = each(("closed", ValveState.closed), ("stuck_open", ValveState.stuck_open))
+  (word, state) = each(
+    ("closed", ValveState.closed),
+    ("locked_closed", ValveState.locked_closed),
+    ("stuck_open", ValveState.stuck_open),
+  )
   expect Description.from_json(village_json.replace("open", word)).valves[7].state == state
 }
 

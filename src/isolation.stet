@@ -5,7 +5,7 @@ import ./graph { Graph, has_route }
 part proofs/isolation
 
 // What there is on a link to stop the water.
-pub type Joint = no_valve | working | closed | stuck_open
+pub type Joint = no_valve | working | closed | locked_closed | stuck_open
 
 // Each pipe and each junction is a place in the graph, and each end of a pipe is a link.
 pub data Layout {
@@ -38,7 +38,7 @@ pub spec fn Layout.open_after(self, close: [Size]) -> [Bool] {
   range_list(0, @joints.size).map(link => match @joints[link] {
     :no_valve | :stuck_open => true
     :working => not close.any(each => each == link)
-    :closed => false
+    :closed | :locked_closed => false
   })
 }
 
@@ -190,7 +190,7 @@ fn Layout.supplied_after(self, close: [Size]) -> List<Bool> {
   claim result.size == @customers.size
   claim every customer in 0..@customers.size { result[customer] == @has_supply(customer, close) }
 
-  var is_open = @joints.map(joint => joint is not :closed)
+  var is_open = @joints.map(joint => joint is :no_valve | :working | :stuck_open)
   for at, link in close {
     invariant is_open == @open_after(close[..at])
 

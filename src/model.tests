@@ -30,7 +30,7 @@ fn spread(town: Description, shut: [Valve], from: [Part]) -> Set<Part> {
 }
 
 fn fed_parts(town: Description, close: [Text]) -> Set<Part> {
-  shut = town.valves.filter(valve => valve.state is :closed or close.has(valve.id))
+  shut = town.valves.filter(valve => valve.state is :closed | :locked_closed or close.has(valve.id))
   spread(town, shut, town.sources.map(source => Part.junction(source.junction)))
 }
 
@@ -97,7 +97,7 @@ fn random_town(edit rng: random.Rng, scale: Size = 1) -> Description {
     for junction in [pipe.from, pipe.to] {
       state: ValveState = match rng.below(10) {
         0..=5 => :open
-        6 => :closed
+        6 => if rng.below(3) == 0 { :locked_closed } else { :closed }
         7 => :stuck_open
         else => continue
       }

@@ -117,7 +117,7 @@ pub fn Network.new(description: Description) -> Network fails DuplicateName | Ba
 }
 
 // Records that the crew found the named valve stuck open, for every later plan. The crew is
-// believed even if the description says that the valve is closed.
+// believed even if the description says that the valve is closed or locked.
 pub fn Network.report_stuck(edit self, valve: Str) fails UnknownName {
   // A report is taken for any valve that there is, and changes just that valve.
   claim succeeds == (old @description).valves.any(each => each.id == valve)
@@ -408,9 +408,10 @@ fn free_end_for(valve: Valve, places: Places, links: [Link], joints: [Joint]) ->
 }
 
 table joint_for(state: ValveState) -> Joint {
-  :open       => :working
-  :closed     => :closed
-  :stuck_open => :stuck_open
+  :open          => :working
+  :closed        => :closed
+  :locked_closed => :locked_closed
+  :stuck_open    => :stuck_open
 }
 
 fn place_sources(description: Description, places: Places) -> List<Size> {

@@ -84,9 +84,9 @@ test "the farm loses supply when its only feed runs through the segment" {
     == Shutdown { close: ["V3", "V6", "V7"], losing_supply: ["school", "farm"], already_dry: [] }
 }
 
-test "a closed valve takes away the ring's other feed" {
+test "a closed or locked valve takes away the ring's other feed" {
   var description = village()
-  description.valves[4].state = :closed
+  description.valves[4].state = each(ValveState.closed, ValveState.locked_closed)
   expect Network(description).plan("north").shutdown().losing_supply == ["bakery", "school", "farm"]
 }
 
@@ -151,9 +151,9 @@ test "a stuck valve elsewhere changes nothing" {
   expect network.plan("north") == Network(village()).plan("north")
 }
 
-test "the crew is believed about a valve that's recorded as closed" {
+test "the crew is believed about a valve that's recorded as closed or locked" {
   var description = village()
-  description.valves[2].state = :closed
+  description.valves[2].state = each(ValveState.closed, ValveState.locked_closed)
   var network = Network(description)
   expect network.plan("north").shutdown().close == ["V2"]
   network.report_stuck("V3")

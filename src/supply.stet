@@ -8,7 +8,7 @@ pub type Part = pipe(Text) | junction(Text)
 pub spec fn Valve.is_shut(self, close: [Text]) -> Bool {
   match @state {
     :open => close.has(@id)
-    :closed => true
+    :closed | :locked_closed => true
     :stuck_open => false
   }
 }
