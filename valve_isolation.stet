@@ -1,6 +1,7 @@
 // Says which valves isolate a leaking water main, and who loses supply.
 //
-// Build a `Network` from a `Description`, tell it of any stuck valves, and ask it for a `Plan`.
+// Build a `Network` from a `Description`, tell it of any valves that are stuck or have to stay
+// closed, and ask it for a `Plan`.
 
 pub module
 
@@ -26,9 +27,10 @@ pub type Outcome = plan.Outcome
 pub type Shutdown = plan.Shutdown
 pub type Unstoppable = plan.Unstoppable
 
-// Why a description or a name is refused.
+// Why a description or a request is refused.
 pub type BadPart = network.BadPart
 pub type Fault = network.Fault
+pub type NotClosed = network.NotClosed
 pub type DuplicateName = names.DuplicateName
 pub type UnknownName = names.UnknownName
 pub type Kind = names.Kind

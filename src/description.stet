@@ -42,6 +42,18 @@ pub spec fn Description.with_stuck(self, stuck: [Text]) -> Description {
   }
 }
 
+// The same network, with the named valves locked closed.
+pub spec fn Description.with_locked(self, locked: [Text]) -> Description {
+  Description {
+    ..self,
+    valves: @valves.map(valve => if locked.has(valve.id) {
+      Valve { ..valve, state: :locked_closed }
+    } else {
+      valve
+    }),
+  }
+}
+
 Description is Json
 
 // An unknown field is refused, since a misspelled "state" would leave a closed valve open.

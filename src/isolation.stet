@@ -184,6 +184,12 @@ pub fn Layout.mark_stuck(edit self, link: Size) {
   @joints[link] = :stuck_open
 }
 
+pub fn Layout.mark_locked(edit self, link: Size) {
+  require link < @joints.size
+
+  @joints[link] = :locked_closed
+}
+
 // Returns a flag for each customer, which is set if they have supply with these valves closed.
 fn Layout.supplied_after(self, close: [Size]) -> List<Bool> {
   proved require every link in close { link < @joints.size and @joints[link] is :working }

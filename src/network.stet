@@ -61,6 +61,13 @@ BadPart is Shown {
   }
 }
 
+// A valve can't be kept closed, since it's open or stuck open.
+pub data NotClosed { valve: Text }
+
+NotClosed is Shown {
+  fn text(self) -> Text { "valve \"{@valve}\": it isn't closed" }
+}
+
 // The pipes are the layout's first places, and the junctions follow them.
 type Places { pipes: Names, junctions: Names }
 
@@ -141,6 +148,24 @@ pub fn Network.report_stuck(edit self, valve: Str) fails UnknownName {
 
   @layout.mark_stuck(@link_of[@valves.number_of(valve)])
   @description = proof_only(@description.with_stuck([valve]))
+}
+
+// Locks a closed valve, such as one that won't open, so that no later plan opens it.
+pub fn Network.keep_closed(edit self, valve: Str) fails UnknownName | NotClosed {
+  // A request is taken for any closed or locked valve, and changes just that valve.
+  claim succeeds == (old @description).valves.any(
+    each => each.id == valve and each.state is :closed | :locked_closed
+  )
+  claim if succeeds { @description == (old @description).with_locked([valve]) }
+  claim if fails { identical(self, old self) }
+
+  claim terminates
+  claim never panics
+
+  link = @link_of[@valves.number_of(valve)]
+  if @layout.joints[link] is not :closed | :locked_closed { fail NotClosed { valve } }
+  @layout.mark_locked(link)
+  @description = proof_only(@description.with_locked([valve]))
 }
 
 // Plans the shutdown for a leak in the named pipe.

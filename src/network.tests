@@ -164,3 +164,31 @@ test "a report about an unknown valve is refused" {
   var network = Network(village())
   expect network.report_stuck("V9") fails UnknownName { kind: :valve, name: "V9" }
 }
+
+test "a closed or locked valve can be kept closed, and still counts as closed" {
+  var description = village()
+  description.valves[4].state = each(ValveState.closed, ValveState.locked_closed)
+  var network = Network(description)
+  network.keep_closed("V5")
+  network.keep_closed("V5")
+  expect network.plan("north") == Network(description).plan("north")
+}
+
+test "a valve that's open, stuck open or unknown can't be kept closed, and nothing changes" {
+  var description = village()
+  description.valves[2].state = each(ValveState.open, ValveState.stuck_open)
+  var network = Network(description)
+  expect network.keep_closed("V3") fails NotClosed { valve: "V3" }
+  expect network.keep_closed("V9") fails UnknownName { kind: :valve, name: "V9" }
+  expect network.plan("north") == Network(description).plan("north")
+}
+
+test "a stuck report overrides a request to keep a valve closed" {
+  var description = village()
+  description.valves[2].state = :closed
+  var network = Network(description)
+  network.keep_closed("V3")
+  network.report_stuck("V3")
+  expect network.plan("north").shutdown().close == ["V2", "V6", "V7"]
+  expect network.keep_closed("V3") fails NotClosed { valve: "V3" }
+}

@@ -1,8 +1,8 @@
 // Imports the library by its name, and so sees only what another project would.
 
 import valve_isolation {
-  BadPart, Customer, Description, DuplicateName, Network, Pipe, Plan, Segment, Shutdown, Source,
-  UnknownName, Unstoppable, Valve,
+  BadPart, Customer, Description, DuplicateName, Network, NotClosed, Pipe, Plan, Segment, Shutdown,
+  Source, UnknownName, Unstoppable, Valve,
 }
 
 fn farm() -> Description {
@@ -41,6 +41,8 @@ test "a caller can tell each refusal from the others" {
 
   var network = Network(farm())
   expect network.report_stuck("V2") fails UnknownName { kind: :valve, name: "V2" }
+  expect network.keep_closed("V2") fails UnknownName { kind: :valve, name: "V2" }
+  expect network.keep_closed("V1") fails NotClosed { valve: "V1" }
   expect network.plan("lane") fails UnknownName { kind: :pipe, name: "lane" }
 }
 

@@ -10,14 +10,16 @@ import ./report
 
 // Says which valves isolate a leaking pipe, and who loses supply. Exits with 1 if no valves can.
 data Options {
-  network: cli.File,  // the network, in JSON
-  leak: Text,         // the pipe that's leaking
-  stuck: List<Text>,  // a valve that the crew found stuck open
-  as_json: Bool,      // print the plan as JSON
+  network: cli.File,        // the network, in JSON
+  leak: Text,               // the pipe that's leaking
+  stuck: List<Text>,        // a valve that the crew found stuck open
+  keep_closed: List<Text>,  // a closed valve that mustn't or won't be opened
+  as_json: Bool,            // print the plan as JSON
 }
 
 Options is cli.Cli {
-  network as "NETWORK", leak as "PIPE", stuck as "-s --stuck VALVE", as_json as "--json"
+  network as "NETWORK", leak as "PIPE", stuck as "-s --stuck VALVE"
+  keep_closed as "--keep-closed VALVE", as_json as "--json"
 }
 
 const exit_isolated: u8 = 0
@@ -26,12 +28,15 @@ const exit_bad_input: u8 = 2
 const exit_output_lost: u8 = 3
 
 fn make_plan(options: Options) -> Plan {
-  // The plan is for the given leak, in the file's network, with every --stuck valve stuck open.
+  // The plan is for the given leak, in the file's network, with every --stuck valve stuck open
+  // and every --keep-closed valve locked.
   claim before Network.plan(network, leak) {
     leak == options.leak and any io.read(path, _) returned contents {
       path == options.network.path()
         and any Description.from_json(source) returned described {
-          source == contents and network.description == described.with_stuck(options.stuck)
+          source == contents
+            and network.description
+              == described.with_stuck(options.stuck).with_locked(options.keep_closed)
         }
     }
   }
@@ -45,6 +50,14 @@ fn make_plan(options: Options) -> Plan {
     invariant network.description == described.with_stuck(options.stuck[..at])
 
     network.report_stuck(valve)
+  }
+
+  // These come second, so that a valve that's also reported stuck is refused.
+  for at, valve in options.keep_closed {
+    invariant network.description
+      == described.with_stuck(options.stuck).with_locked(options.keep_closed[..at])
+
+    network.keep_closed(valve)
   }
 
   network.plan(options.leak)

@@ -1,12 +1,25 @@
 import server/scenarios { CommandResult, run_command, start_command, write_file }
 
 const village_json: [u8] = embed "../../examples/village.json"
+const hill_json: [u8] = embed "../../examples/hill.json"
 
 fn with_village(scene: fn()) {
   scenarios.run(main, autostart: false, () => {
     write_file("village", village_json)
     scene()
   })
+}
+
+// Runs the command on the hill, after each of these replacements in its JSON.
+fn run_on_hill(arguments: Str, changes: [(Str, Str)] = []) -> CommandResult {
+  var hill = copy hill_json
+  for (from, to) in changes {
+    expect hill.contains(from)
+    hill = hill.replace(from, to)
+  }
+
+  write_file("hill", hill)
+  run_command("hill {arguments}")
 }
 
 fn refused(message: Str) -> CommandResult {
@@ -177,5 +190,17 @@ test "an untidy customer, junction or source doesn't hold up a plan" with scenar
   with_village(() => {
     expect run_renamed([("bakery", "bakery "), ("C", `C\t`), ("reservoir", "")], "north --json")
       == CommandResult { stdout: "{plan}\n" }
+  })
+}
+
+test "--keep-closed is checked, and by itself changes nothing" with scenarios {
+  scenarios.run(main, autostart: false, () => {
+    expect run_on_hill("lane --keep-closed T1 --keep-closed T1") == run_on_hill("lane")
+    expect run_on_hill("lane --keep-closed V2") == refused(`valve "V2": it isn't closed`)
+    expect run_on_hill("trunk --keep-closed V2") == refused(`valve "V2": it isn't closed`)
+    expect run_on_hill("lane --keep-closed V9") == refused(`there's no valve named "V9"`)
+    for both in ["--keep-closed T1 --stuck T1", "--stuck T1 --keep-closed T1"] {
+      expect run_on_hill("lane {both}") == refused(`valve "T1": it isn't closed`)
+    }
   })
 }
