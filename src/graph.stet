@@ -8,6 +8,10 @@ part proofs/graph
 // A link joins two places, which are numbered from 0, and carries water both ways.
 pub data Link { a: Size, b: Size }
 
+pub fn Link.other_end(self, place: Size) -> Size {
+  if @a == place { @b } else { @a }
+}
+
 pub type Graph {
   pub readonly place_count: Size,
   pub readonly links: List<Link>,
@@ -86,6 +90,15 @@ pub spec fn is_sealed(links: [Link], is_open: [Bool], region: [Bool]) -> Bool {
   }
 }
 
+// These are just the places that were dry and are now wet.
+pub spec fn are_newly_wet(places: [Size], was_wet: [Bool], is_wet: [Bool]) -> Bool {
+  was_wet.size == is_wet.size
+    and (every place in places { place < is_wet.size })
+    and every place in 0..is_wet.size {
+      places.has(place) == (is_wet[place] and not was_wet[place])
+    }
+}
+
 // Returns a flag for each place, which is set if a route through open links leads there from one of
 // the starts.
 pub fn Graph.flood(self, is_open: [Bool], starts: [Size]) -> List<Bool> {
@@ -97,12 +110,32 @@ pub fn Graph.flood(self, is_open: [Bool], starts: [Size]) -> List<Bool> {
 
   claim terminates
 
+  var is_wet = List.filled(@place_count, false)
+  _ = @spread(is_open, starts, edit is_wet)
+  is_wet
+}
+
+// Adds to an earlier flood, and returns the places that weren't wet before. It only visits those,
+// so many small floods take no longer than one large one.
+pub fn Graph.spread(self, is_open: [Bool], starts: [Size], edit is_wet: List<Bool>) -> List<Size> {
+  require is_open.size == @links.size, starts.all(start => start < @place_count)
+  proved require is_wet.size == @place_count and is_sealed(@links, is_open, is_wet)
+  claim is_wet.size == @place_count and is_sealed(@links, is_open, is_wet)
+  claim every place in 0..@place_count {
+    is_wet[place] == ((old is_wet)[place] or has_route(@links, is_open, starts, place))
+  }
+
+  claim are_newly_wet(result, old is_wet, is_wet)
+  claim terminates
+
   // The pending places are wet, but their links haven't been followed yet.
-  var is_wet = List.filled(@place_count, false), pending = List<Size>()
+  var reached = List<Size>(), pending = List<Size>()
   for start in starts {
     proof start_has_route(@links, is_open, starts, start)
-    is_wet[start] = true
-    pending.push(start)
+    if not is_wet[start] {
+      is_wet[start] = true
+      pending.push(start)
+    }
   }
 
   while pending.pop() is some(here) {
@@ -111,14 +144,14 @@ pub fn Graph.flood(self, is_open: [Bool], starts: [Size]) -> List<Bool> {
     invariant @is_sealed_except(is_open, is_wet, pending, [])
     decreases work_left(is_wet, pending)
 
+    reached.push(here)
     spec work = work_left(is_wet, pending)
     for at, number in @links_at[here] {
       invariant @is_sound(is_open, starts, is_wet, pending) and is_wet[here]
       invariant @is_sealed_except(is_open, is_wet, pending, @links_at[here][at..])
       invariant work_left(is_wet, pending) == work
 
-      link = @links[number]
-      there = if link.a == here { link.b } else { link.a }
+      there = @links[number].other_end(here)
       if is_open[number] and not is_wet[there] {
         proof route_extends(@links, is_open, starts, here, there)
         is_wet[there] = true
@@ -128,5 +161,5 @@ pub fn Graph.flood(self, is_open: [Bool], starts: [Size]) -> List<Bool> {
   }
 
   proof routes_stay_inside(@links, is_open, starts, is_wet)
-  is_wet
+  reached
 }

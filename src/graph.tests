@@ -15,3 +15,11 @@ test "water spreads from every start, and from nowhere else" {
   expect ring().flood([false, true, false, true], [4, 2, 2]) == [false, true, true, false, true]
   expect ring().flood([true, true, true, true], []) == [false, false, false, false, false]
 }
+
+test "a flood can be added to, and says which places it has added" {
+  is_open = [false, true, false, true]
+  var is_wet = ring().flood(is_open, [0])
+  expect ring().spread(is_open, [3, 2, 2], edit is_wet).sorted() == [1, 2]
+  expect is_wet == [true, true, true, true, false]
+  expect ring().spread(is_open, [1], edit is_wet) == []
+}
