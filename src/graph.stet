@@ -15,7 +15,7 @@ pub fn Link.other_end(self, place: Size) -> Size {
 pub type Graph {
   pub readonly place_count: Size,
   pub readonly links: List<Link>,
-  links_at: List<List<Size>>,
+  pub readonly links_at: List<List<Size>>,
 }
   claim every link in @links { link.a < @place_count and link.b < @place_count }
   claim @links_at.size == @place_count and is_index_of(@links_at, @links)
