@@ -1,6 +1,7 @@
 // Works out a shutdown on a network whose parts have numbers in place of names.
 
 import ./graph { Graph, has_route }
+import ./ties
 
 part proofs/isolation
 
@@ -33,12 +34,21 @@ pub data Shutdown {
   already_dry: List<Size>,    // customers who had no supply to lose
 }
 
-// Which links are open once the crew has tried to close these. Only a working valve obeys.
-pub spec fn Layout.open_after(self, close: [Size]) -> [Bool] {
+// What a shutdown comes to once some closed valves are opened.
+pub data Backfeed {
+  open: List<Size>,           // links
+  losing_supply: List<Size>,  // customers
+  back_fed: List<Size>,       // customers who'd have lost supply
+}
+
+// Which links are open once the crew has tried to close some and open others. Only a working valve
+// can be closed, and only a closed one that isn't locked can be opened.
+pub spec fn Layout.open_after(self, close: [Size], open: [Size]) -> [Bool] {
   range_list(0, @joints.size).map(link => match @joints[link] {
     :no_valve | :stuck_open => true
     :working => not close.any(each => each == link)
-    :closed | :locked_closed => false
+    :closed => open.any(each => each == link)
+    :locked_closed => false
   })
 }
 
@@ -47,14 +57,15 @@ pub spec fn Layout.always_open(self) -> [Bool] {
   @joints.map(joint => joint is :no_valve | :stuck_open)
 }
 
-// A route leads from a source to this place, once the crew has tried to close these valves.
-pub spec fn Layout.is_fed(self, place: Int, close: [Size]) -> Bool {
-  has_route(@graph.links, @open_after(close), @sources, place)
+// A route leads from a source to this place, once the crew has tried to turn these valves.
+pub spec fn Layout.is_fed(self, place: Int, close: [Size], open: [Size]) -> Bool {
+  has_route(@graph.links, @open_after(close, open), @sources, place)
 }
 
 // At least one of this customer's connections is fed.
-pub spec fn Layout.has_supply(self, customer: Int, close: [Size]) -> Bool {
-  0 <= customer < @customers.size and any place in @customers[customer] { @is_fed(place, close) }
+pub spec fn Layout.has_supply(self, customer: Int, close: [Size], open: [Size]) -> Bool {
+  0 <= customer < @customers.size
+    and any place in @customers[customer] { @is_fed(place, close, open) }
 }
 
 // This place can be reached from the leak without passing a working or a closed valve.
@@ -80,32 +91,32 @@ pub fn Layout.isolate(self, leak: Size) -> Isolation {
     lists(shutdown.close, @joints.size, link => @is_edge_valve(leak, link))
   }
 
-  claim if result.outcome is :isolated(shutdown) { not @is_fed(leak, shutdown.close) }
+  claim if result.outcome is :isolated(shutdown) { not @is_fed(leak, shutdown.close, []) }
 
   // The list has everyone who had supply and then has none, and nobody else.
   claim if result.outcome is :isolated(shutdown) {
     lists(
       shutdown.losing_supply,
       @customers.size,
-      customer => @has_supply(customer, []) and not @has_supply(customer, shutdown.close),
+      customer => @has_supply(customer, [], []) and not @has_supply(customer, shutdown.close, []),
     )
   }
 
   claim if result.outcome is :isolated(shutdown) {
-    lists(shutdown.already_dry, @customers.size, customer => not @has_supply(customer, []))
+    lists(shutdown.already_dry, @customers.size, customer => not @has_supply(customer, [], []))
   }
 
   // No other way of stopping the leak would have spared anyone on that list.
   claim if result.outcome is :isolated(shutdown) {
     every other: List<Size> {
-      @is_fed(leak, other)
-        or every customer in shutdown.losing_supply { not @has_supply(customer, other) }
+      @is_fed(leak, other, [])
+        or every customer in shutdown.losing_supply { not @has_supply(customer, other, []) }
     }
   }
 
   // It only gives up if no choice of valves would do, and it names the sources that are to blame.
   claim if result.outcome is :impossible(_) {
-    every close: List<Size> { @is_fed(leak, close) }
+    every close: List<Size> { @is_fed(leak, close, []) }
   }
 
   claim if result.outcome is :impossible(sources) {
@@ -114,12 +125,12 @@ pub fn Layout.isolate(self, leak: Size) -> Isolation {
 
   claim terminates
 
-  in_segment = @graph.flood(@joints.map(joint => joint is :no_valve | :stuck_open), [leak])
+  in_segment = @flood_segment(leak)
   segment = numbers_where(in_segment.size, place => in_segment[place])
 
   sources = numbers_where(@sources.size, source => in_segment[@sources[source]])
   if sources.first() is some(source) {
-    prove every close: List<Size> { @is_fed(leak, close) } by {
+    prove every close: List<Size> { @is_fed(leak, close, []) } by {
       source_in_segment_feeds_leak(self, leak, @sources[source], close)
     }
 
@@ -135,23 +146,23 @@ pub fn Layout.isolate(self, leak: Size) -> Isolation {
   proof graph.start_has_route(@graph.links, @always_open(), [leak], leak)
   proof graph.routes_stay_inside(
     @graph.links,
-    @open_after(close),
+    @open_after(close, []),
     @sources,
     in_segment.map(inside => not inside),
   )
 
   prove every other: List<Size> {
-    if not @is_fed(leak, other) {
+    if not @is_fed(leak, other, []) {
       every place: Size {
-        if @is_fed(place, other) { @is_fed(place, close) }
+        if @is_fed(place, other, []) { @is_fed(place, close, []) }
       }
     }
   } by {
     edge_spares_the_most(self, leak, close, other)
   }
 
-  had_supply = @supplied_after([])
-  keeps_supply = @supplied_after(close)
+  had_supply = @supplied_through(@links_left_open([]))
+  keeps_supply = @supplied_through(@links_left_open(close))
   shutdown = Shutdown {
     close,
     losing_supply: numbers_where(@customers.size, i => had_supply[i] and not keeps_supply[i]),
@@ -159,6 +170,31 @@ pub fn Layout.isolate(self, leak: Size) -> Isolation {
   }
 
   Isolation { segment, outcome: :isolated(shutdown) }
+}
+
+// Finds the closed valves to open, given the shutdown that `isolate` found for this leak.
+pub fn Layout.find_backfeed(self, leak: Size, shutdown: Shutdown) -> Backfeed {
+  require leak < @graph.place_count
+
+  // Water may go wherever it went before, apart from the segment.
+  was_wet = @graph.flood(@links_left_open([]), @sources)
+  in_segment = @flood_segment(leak)
+  is_tie = List.filled_by(@joints.size, link => {
+    ends = @graph.links[link]
+    @joints[link] is :closed
+      and was_wet[ends.a]
+      and not in_segment[ends.a]
+      and was_wet[ends.b]
+      and not in_segment[ends.b]
+  })
+
+  is_open = ties.open_needed(@graph, @links_left_open(shutdown.close), is_tie, @sources, @customers)
+  has_supply = @supplied_through(is_open)
+  Backfeed {
+    open: numbers_where(@joints.size, link => @joints[link] is :closed and is_open[link]),
+    losing_supply: shutdown.losing_supply.filter(customer => not has_supply[customer]),
+    back_fed: shutdown.losing_supply.filter(customer => has_supply[customer]),
+  }
 }
 
 pub fn Layout.mark_stuck(edit self, link: Size) {
@@ -190,19 +226,28 @@ pub fn Layout.mark_locked(edit self, link: Size) {
   @joints[link] = :locked_closed
 }
 
-// Returns a flag for each customer, which is set if they have supply with these valves closed.
-fn Layout.supplied_after(self, close: [Size]) -> List<Bool> {
+// Returns a flag for each place, which is set if it's in the leak's segment.
+fn Layout.flood_segment(self, leak: Size) -> List<Bool> {
+  @graph.flood(@joints.map(joint => joint is :no_valve | :stuck_open), [leak])
+}
+
+// Returns a flag for each link, which is set if it's open with these valves closed.
+fn Layout.links_left_open(self, close: [Size]) -> List<Bool> {
   proved require every link in close { link < @joints.size and @joints[link] is :working }
-  claim result.size == @customers.size
-  claim every customer in 0..@customers.size { result[customer] == @has_supply(customer, close) }
+  claim result == @open_after(close, [])
 
   var is_open = @joints.map(joint => joint is :no_valve | :working | :stuck_open)
   for at, link in close {
-    invariant is_open == @open_after(close[..at])
+    invariant is_open == @open_after(close[..at], [])
 
     is_open[link] = false
   }
 
+  is_open
+}
+
+// Returns a flag for each customer, which is set if they have supply through these open links.
+fn Layout.supplied_through(self, is_open: [Bool]) -> List<Bool> {
   is_wet = @graph.flood(is_open, @sources)
   @customers.map(places => places.any(place => is_wet[place]))
 }

@@ -56,3 +56,32 @@ test "customers who had no supply are listed apart" {
   expect row([:working, :closed]).isolate(1).shutdown()
     == Shutdown { close: [0], losing_supply: [1], already_dry: [2] }
 }
+
+fn Layout.backfeed_for(self, leak: Size) -> Backfeed {
+  @find_backfeed(leak, @isolate(leak).shutdown())
+}
+
+// The same row, with a source at each end.
+fn row_between_sources(joints: [Joint]) -> Layout {
+  Layout { ..row(joints), sources: [0, joints.size] }
+}
+
+test "a closed valve is opened to feed those beyond the segment" {
+  expect row_between_sources([:working, :working, :working, :closed]).backfeed_for(1)
+    == Backfeed { open: [3], losing_supply: [1], back_fed: [2, 3] }
+}
+
+test "a locked valve stays closed" {
+  expect row_between_sources([:working, :working, :locked_closed]).backfeed_for(1)
+    == Backfeed { open: [], losing_supply: [1, 2], back_fed: [] }
+}
+
+test "a valve on the segment's edge stays closed" {
+  expect row_between_sources([:working, :no_valve, :closed]).backfeed_for(1)
+    == Backfeed { open: [], losing_supply: [1, 2], back_fed: [] }
+}
+
+test "no feed goes through a place that was dry" {
+  expect row_between_sources([:working, :working, :closed, :closed]).backfeed_for(1)
+    == Backfeed { open: [], losing_supply: [1, 2], back_fed: [] }
+}

@@ -3,12 +3,12 @@ part of isolation
 
 proof fn source_in_segment_feeds_leak(layout: Layout, leak: Size, source: Size, close: [Size]) {
   require layout.sources.has(source), layout.is_in_segment(leak, source)
-  claim layout.is_fed(leak, close)
+  claim layout.is_fed(leak, close, [])
 
   graph.joined_places_agree(
     layout.graph.links,
     layout.always_open(),
-    layout.open_after(close),
+    layout.open_after(close, []),
     layout.sources,
     leak,
     source,
@@ -19,18 +19,18 @@ proof fn source_in_segment_feeds_leak(layout: Layout, leak: Size, source: Size, 
 // place never passes the segment's edge, and closing that edge doesn't stop it.
 proof fn edge_spares_the_most(layout: Layout, leak: Size, edge: [Size], other: [Size]) {
   require every link in edge { layout.is_edge_valve(leak, link) }
-  require not layout.is_fed(leak, other)
+  require not layout.is_fed(leak, other, [])
   claim every place: Size {
-    if layout.is_fed(place, other) { layout.is_fed(place, edge) }
+    if layout.is_fed(place, other, []) { layout.is_fed(place, edge, []) }
   }
 
   prove every place: Size {
-    if layout.is_in_segment(leak, place) { not layout.is_fed(place, other) }
+    if layout.is_in_segment(leak, place) { not layout.is_fed(place, other, []) }
   } by {
     graph.joined_places_agree(
       layout.graph.links,
       layout.always_open(),
-      layout.open_after(other),
+      layout.open_after(other, []),
       layout.sources,
       leak,
       place,
@@ -39,8 +39,8 @@ proof fn edge_spares_the_most(layout: Layout, leak: Size, edge: [Size], other: [
 
   graph.routes_survive(
     layout.graph.links,
-    layout.open_after(other),
-    layout.open_after(edge),
+    layout.open_after(other, []),
+    layout.open_after(edge, []),
     layout.sources,
   )
 }

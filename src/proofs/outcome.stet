@@ -18,22 +18,22 @@ spec fn Network.links_under(self, close: [Text]) -> [Size] {
 proof fn Network.supply_agrees(self, links: [Size], close: [Text]) {
   require @are_same_valves(links, close)
   claim every place in 0..@layout.graph.place_count {
-    @layout.is_fed(place, links) == @description.is_fed(@part_at(place), close)
+    @layout.is_fed(place, links, []) == @description.is_fed(@part_at(place), close)
   }
 
   claim every i, customer in @description.customers {
-    @layout.has_supply(i, links) == @description.has_supply(customer, close)
+    @layout.has_supply(i, links, []) == @description.has_supply(customer, close)
   }
 
   spec sources = @description.sources.map(source => Part.junction(source.junction))
   prove every place in 0..@layout.graph.place_count {
-    @layout.is_fed(place, links) == @description.is_fed(@part_at(place), close)
+    @layout.is_fed(place, links, []) == @description.is_fed(@part_at(place), close)
   } by {
-    @routes_agree(@layout.open_after(links), close, @layout.sources, sources, place)
+    @routes_agree(@layout.open_after(links, []), close, @layout.sources, sources, place)
   }
 
   prove every i, customer in @description.customers {
-    @layout.has_supply(i, links) == @description.has_supply(customer, close)
+    @layout.has_supply(i, links, []) == @description.has_supply(customer, close)
   } by {
     spec places = @layout.customers[i]
     prove every k, name in customer.junctions {
@@ -74,9 +74,13 @@ proof fn Network.customers_by_name(self, shutdown: isolation.Shutdown, close: [T
   require lists(
     shutdown.losing_supply,
     @layout.customers.size,
-    i => @layout.has_supply(i, []) and not @layout.has_supply(i, shutdown.close),
+    i => @layout.has_supply(i, [], []) and not @layout.has_supply(i, shutdown.close, []),
   )
-  require lists(shutdown.already_dry, @layout.customers.size, i => not @layout.has_supply(i, []))
+  require lists(
+    shutdown.already_dry,
+    @layout.customers.size,
+    i => not @layout.has_supply(i, [], []),
+  )
   claim shutdown.losing_supply.map(i => @customers.all[i])
     == @description.customers_where(customer => @description.loses_supply(customer, close))
   claim shutdown.already_dry.map(i => @customers.all[i])
@@ -112,9 +116,13 @@ proof fn Network.named_if_dry(
   require lists(
     shutdown.losing_supply,
     @layout.customers.size,
-    i => @layout.has_supply(i, []) and not @layout.has_supply(i, shutdown.close),
+    i => @layout.has_supply(i, [], []) and not @layout.has_supply(i, shutdown.close, []),
   )
-  require lists(shutdown.already_dry, @layout.customers.size, i => not @layout.has_supply(i, []))
+  require lists(
+    shutdown.already_dry,
+    @layout.customers.size,
+    i => not @layout.has_supply(i, [], []),
+  )
   require losing == shutdown.losing_supply.map(i => @customers.all[i])
   require dry == shutdown.already_dry.map(i => @customers.all[i])
   claim every customer in @description.customers {
@@ -124,8 +132,8 @@ proof fn Network.named_if_dry(
   @supply_agrees(shutdown.close, close)
   graph.routes_survive(
     @layout.graph.links,
-    @layout.open_after(shutdown.close),
-    @layout.open_after([]),
+    @layout.open_after(shutdown.close, []),
+    @layout.open_after([], []),
     @layout.sources,
   )
 
@@ -145,11 +153,11 @@ proof fn Network.spared_by_name(
   require lists(
     shutdown.losing_supply,
     @layout.customers.size,
-    i => @layout.has_supply(i, []) and not @layout.has_supply(i, shutdown.close),
+    i => @layout.has_supply(i, [], []) and not @layout.has_supply(i, shutdown.close, []),
   )
   require every links: List<Size> {
-    @layout.is_fed(place, links)
-      or every i in shutdown.losing_supply { not @layout.has_supply(i, links) }
+    @layout.is_fed(place, links, [])
+      or every i in shutdown.losing_supply { not @layout.has_supply(i, links, []) }
   }
 
   claim @description.is_fed(:pipe(leak), other) or every customer in @description.customers {
@@ -163,7 +171,7 @@ proof fn Network.spared_by_name(
 
 proof fn Network.unstoppable_by_name(self, place: Size, leak: Text, sources: [Size]) {
   require is_pipe_at(@description, place, leak)
-  require every links: List<Size> { @layout.is_fed(place, links) }
+  require every links: List<Size> { @layout.is_fed(place, links, []) }
   require lists(
     sources,
     @layout.sources.size,
