@@ -29,8 +29,10 @@ fn spread(town: Description, shut: [Valve], from: [Part]) -> Set<Part> {
   }
 }
 
-fn fed_parts(town: Description, close: [Text]) -> Set<Part> {
-  shut = town.valves.filter(valve => valve.state is :closed | :locked_closed or close.has(valve.id))
+fn fed_parts(town: Description, close: [Text], open: [Text] = []) -> Set<Part> {
+  shut = town.valves
+    .filter(valve => valve.state is :closed | :locked_closed or close.has(valve.id))
+    .filter(valve => not open.has(valve.id))
   spread(town, shut, town.sources.map(source => Part.junction(source.junction)))
 }
 
@@ -157,6 +159,159 @@ test "plans match the model in towns of up to 60 pipes" (seed: u64) {
   town = random_town(edit rng, scale: 5)
   leak = town.pipes[rng.below(town.pipes.size)].id
   expect Network(town).plan(leak) == model_plan(town, leak)
+}
+
+// Many back-feeds may be right, so this checks the one in the plan against each of the rules.
+fn check_backfeed(town: Description, plan: Plan) {
+  plain = model_plan(town, plan.leak)
+  :isolated(without) = plain.outcome else {
+    expect plan == plain
+    return
+  }
+
+  :isolated(shutdown) = plan.outcome else panic("the leak should be isolated")
+  open = shutdown.open else panic("the plan should say which valves to open")
+  closed = town.valves.filter(valve => valve.state is :closed).map(valve => valve.id)
+  expect open == closed.filter(id => open.has(id))
+
+  fed = fed_parts(town, without.close, open)
+  expect is_permitted(town, plan.leak, fed)
+  kept = supplied(town, fed)
+  expect plan == Plan {
+    ..plain,
+    outcome: :isolated(Shutdown {
+      ..without,
+      open,
+      losing_supply: without.losing_supply.filter(id => not kept.has(id)),
+      back_fed: without.losing_supply.filter(id => kept.has(id)),
+    }),
+  }
+
+  for valve in open {
+    others = open.filter(id => id != valve)
+    expect supplied(town, fed_parts(town, without.close, others)).size < kept.size
+  }
+
+  expect supplied(town, most_fed(town, plan.leak, without.close, closed)) == kept
+
+  // That search goes a valve at a time, so where there are few enough, try every choice too.
+  if closed.size > 6 { return }
+  for choice in 0..(1 << closed.size) {
+    chosen = closed.filter(id => ((choice >> (closed.find(id) else 0)) & 1) == 1)
+    other = fed_parts(town, without.close, chosen)
+    if is_permitted(town, plan.leak, other) { expect supplied(town, other).all(id => kept.has(id)) }
+  }
+}
+
+fn is_permitted(town: Description, leak: Str, fed: Set<Part>) -> Bool {
+  not fed.has(:pipe(leak)) and fed_parts(town, []).has_all(fed)
+}
+
+fn supplied(town: Description, fed: Set<Part>) -> List<Text> {
+  town.customers.filter(each => has_water(each, fed)).map(each => each.id)
+}
+
+// Opens each valve that takes the water further and is permitted, until there are no more.
+fn most_fed(town: Description, leak: Str, close: [Text], closed: [Text]) -> Set<Part> {
+  var open = List<Text>(), fed = fed_parts(town, close)
+  loop {
+    size_before = fed.size
+    for valve in closed {
+      further = fed_parts(town, close, open + [valve])
+      if further.size > fed.size and is_permitted(town, leak, further) {
+        open.push(valve)
+        fed = further
+      }
+    }
+
+    if fed.size == size_before { return fed }
+  }
+}
+
+// A back-feed is rare in a random town. In this one, a hub feeds nearly every junction by its own
+// pipe, and ties join the junctions to each other and to a tower. So a leak at the hub leaves many
+// zones to feed.
+fn town_with_ties(edit rng: random.Rng) -> Description {
+  ends = some_names(edit rng, 2 + rng.below(6))
+  var town = Description {
+    junctions: ends + ["well", "hub", "tower"],
+    pipes: [Pipe { id: "trunk", from: "well", to: "hub" }],
+    valves: [Valve { id: "trunk", pipe: "trunk", junction: "well" }],
+    sources: [Source { id: "well", junction: "well" }, Source { id: "tower", junction: "tower" }],
+    customers: [],
+  }
+
+  for end in ends {
+    if rng.below(10) == 0 { continue }
+    town.pipes.push(Pipe { id: end, from: "hub", to: end })
+    town.valves.push(Valve { id: end, pipe: end, junction: "hub" })
+  }
+
+  for number in 0..(ends.size + rng.below(5)) {
+    from = if number == 0 { "tower" } else { one_of(edit rng, ends + ["tower"]) }
+    tie = Pipe { id: "tie {number}", from, to: one_of(edit rng, ends) }
+    town.pipes.push(tie)
+    for side, junction in [tie.from, tie.to] {
+      if side == 1 and rng.below(4) > 0 { continue }
+      state: ValveState = match rng.below(12) {
+        0 => :open
+        1 => :locked_closed
+        else => :closed
+      }
+
+      town.valves.push(Valve { id: "tie {number}/{side}", pipe: tie.id, junction, state })
+    }
+  }
+
+  rng.shuffle(edit town.pipes)
+  rng.shuffle(edit town.valves)
+  for id in some_names(edit rng, 1 + rng.below(6)) {
+    town.customers.push(Customer {
+      id,
+      pipes: List.filled_by(rng.below(2), _ => town.pipes[rng.below(town.pipes.size)].id),
+      junctions: List.filled_by(1 + rng.below(2), _ => one_of(edit rng, ends)),
+    })
+  }
+
+  town
+}
+
+test "back-feeds keep the rules, before and after valves are stuck or kept closed" {
+  var rng = random.new(4), with_one = 0, with_several = 0
+  for round in 0..900 {
+    var town = if round % 3 == 0 { random_town(edit rng) } else { town_with_ties(edit rng) }
+    var network = Network(town)
+    for _ in 0..3 {
+      for leak in [town.pipes[rng.below(town.pipes.size)].id, "trunk"] {
+        if not town.pipes.any(pipe => pipe.id == leak) { continue }
+        plan = network.plan(leak, backfeed: true)
+        check_backfeed(town, plan)
+        if plan.outcome is :isolated(shutdown) and shutdown.open is some(open) {
+          if open.size == 1 { with_one += 1 } else if open.size > 2 { with_several += 1 }
+        }
+      }
+
+      if town.valves.is_empty() { break }
+      edit valve = town.valves[rng.below(town.valves.size)]
+      if valve.state is :closed | :locked_closed and rng.below(3) > 0 {
+        valve.state = :locked_closed
+        network.keep_closed(valve.id)
+      } else {
+        valve.state = :stuck_open
+        network.report_stuck(valve.id)
+      }
+    }
+  }
+
+  // The towns have to need back-feeds, and long ones, for the checks to mean something.
+  expect with_one > 500 and with_several > 100
+}
+
+test "back-feeds keep the rules in towns of up to 60 pipes" (seed: u64) {
+  var rng = random.new(seed)
+  town = random_town(edit rng, scale: 5)
+  leak = town.pipes[rng.below(town.pipes.size)].id
+  check_backfeed(town, Network(town).plan(leak, backfeed: true))
 }
 
 // Every message that could fairly be given for refusing this town.

@@ -2,7 +2,7 @@
 
 import ./description { Customer, Description, Part, Valve, ValveState, covers }
 import ./graph { Graph, Link }
-import ./isolation { Joint, Layout, lists }
+import ./isolation { Backfeed, Joint, Layout, lists }
 import ./legibility { first_hidden_char, is_legible }
 import ./names { DuplicateName, Kind, Names, UnknownName, is_repeated }
 import ./plan { Plan, Segment, Shutdown, Unstoppable }
@@ -168,8 +168,9 @@ pub fn Network.keep_closed(edit self, valve: Str) fails UnknownName | NotClosed 
   @description = proof_only(@description.with_locked([valve]))
 }
 
-// Plans the shutdown for a leak in the named pipe.
-pub fn Network.plan(self, leak: Str) -> Plan fails UnknownName {
+// Plans the shutdown for a leak in the named pipe. With `backfeed`, it also says which closed
+// valves to open, to keep customers in supply.
+pub fn Network.plan(self, leak: Str, backfeed: Bool = false) -> Plan fails UnknownName {
   // There's a plan for a leak in any pipe that there is.
   claim succeeds == @description.has_pipe(leak)
   claim if succeeds { result.leak == leak }
@@ -188,7 +189,7 @@ pub fn Network.plan(self, leak: Str) -> Plan fails UnknownName {
   }
 
   claim if succeeds and result.outcome is :isolated(shutdown) {
-    not @description.is_fed(:pipe(leak), shutdown.close)
+    not @description.is_fed(:pipe(leak), shutdown.close, [])
   }
 
   // The crew is never sent to a valve that's stuck or already closed.
@@ -201,19 +202,19 @@ pub fn Network.plan(self, leak: Str) -> Plan fails UnknownName {
   // The list has everyone who had supply and then has none, and nobody else.
   claim if succeeds and result.outcome is :isolated(shutdown) {
     shutdown.losing_supply == @description.customers_where(
-      customer => @description.loses_supply(customer, shutdown.close)
+      customer => @description.loses_supply(customer, shutdown.close, shutdown.opened())
     )
   }
 
   claim if succeeds and result.outcome is :isolated(shutdown) {
     shutdown.already_dry
-      == @description.customers_where(customer => not @description.has_supply(customer, []))
+      == @description.customers_where(customer => not @description.has_supply(customer, [], []))
   }
 
   // Nobody is left dry without being named, and nobody who's named still has water.
   claim if succeeds and result.outcome is :isolated(shutdown) {
     every customer in @description.customers {
-      @description.has_supply(customer, shutdown.close)
+      @description.has_supply(customer, shutdown.close, shutdown.opened())
         != (shutdown.losing_supply.has(customer.id) or shutdown.already_dry.has(customer.id))
     }
   }
@@ -221,9 +222,9 @@ pub fn Network.plan(self, leak: Str) -> Plan fails UnknownName {
   // No other way of stopping the leak would have spared anyone who loses supply.
   claim if succeeds and result.outcome is :isolated(shutdown) {
     every other: List<Text> {
-      @description.is_fed(:pipe(leak), other) or every customer in @description.customers {
-        if @description.loses_supply(customer, shutdown.close) {
-          @description.loses_supply(customer, other)
+      @description.is_fed(:pipe(leak), other, []) or every customer in @description.customers {
+        if @description.loses_supply(customer, shutdown.close, shutdown.opened()) {
+          @description.loses_supply(customer, other, [])
         }
       }
     }
@@ -231,7 +232,7 @@ pub fn Network.plan(self, leak: Str) -> Plan fails UnknownName {
 
   // It only gives up if no choice of valves would do, and it names the sources that are to blame.
   claim if succeeds and result.outcome is :impossible(_) {
-    every close: List<Text> { @description.is_fed(:pipe(leak), close) }
+    every close: List<Text> { @description.is_fed(:pipe(leak), close, []) }
   }
 
   claim if succeeds and result.outcome is :impossible(unstoppable) {
@@ -262,16 +263,21 @@ pub fn Network.plan(self, leak: Str) -> Plan fails UnknownName {
         proof @customers_by_name(shutdown, close)
         proof @named_if_dry(shutdown, close, losing_supply, already_dry)
         prove every other: List<Text> {
-          @description.is_fed(:pipe(leak), other) or every customer in @description.customers {
-            if @description.loses_supply(customer, close) {
-              @description.loses_supply(customer, other)
+          @description.is_fed(:pipe(leak), other, []) or every customer in @description.customers {
+            if @description.loses_supply(customer, close, []) {
+              @description.loses_supply(customer, other, [])
             }
           }
         } by {
           @spared_by_name(place, leak, shutdown, close, other)
         }
 
-        :isolated(Shutdown { close, losing_supply, already_dry })
+        var named = Shutdown { close, losing_supply, already_dry }
+        if backfeed {
+          @name_backfeed(@layout.find_backfeed(place, shutdown), edit named)
+        }
+
+        :isolated(named)
       }
       :impossible(sources) => {
         proof @unstoppable_by_name(place, leak, sources)
@@ -279,6 +285,12 @@ pub fn Network.plan(self, leak: Str) -> Plan fails UnknownName {
       }
     },
   }
+}
+
+fn Network.name_backfeed(self, found: Backfeed, edit shutdown: Shutdown) {
+  shutdown.open = @valves.of_numbers(@valves_on(found.open))
+  shutdown.losing_supply = @customers.of_numbers(found.losing_supply)
+  shutdown.back_fed = @customers.of_numbers(found.back_fed)
 }
 
 fn Network.name_segment(self, _leak: Str, places: [Size]) -> Segment {

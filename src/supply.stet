@@ -4,31 +4,38 @@ part of description
 
 pub type Part = pipe(Text) | junction(Text)
 
-// Whether this valve stops water once the crew has tried to close the named ones.
-pub spec fn Valve.is_shut(self, close: [Text]) -> Bool {
+// Whether this valve stops water once the crew has tried to close some and open others.
+pub spec fn Valve.is_shut(self, close: [Text], open: [Text]) -> Bool {
   match @state {
     :open => close.has(@id)
-    :closed | :locked_closed => true
+    :closed => not open.has(@id)
+    :locked_closed => true
     :stuck_open => false
   }
 }
 
 // The pipe has an end at this junction, with no shut valve on it.
-pub spec fn Description.is_open_to(self, pipe: Pipe, junction: Text, close: [Text]) -> Bool {
+pub spec fn Description.is_open_to(
+  self,
+  pipe: Pipe,
+  junction: Text,
+  close: [Text],
+  open: [Text],
+) -> Bool {
   pipe.ends_at(junction)
     and not covers(
       @valves,
       pipe,
       junction,
-      i => @valves.get(i) is some(valve) and valve.is_shut(close),
+      i => @valves.get(i) is some(valve) and valve.is_shut(close, open),
     )
 }
 
 // Water can go straight from one part to the other.
-pub spec fn Description.is_step(self, from: Part, to: Part, close: [Text]) -> Bool {
+pub spec fn Description.is_step(self, from: Part, to: Part, close: [Text], open: [Text]) -> Bool {
   match (from, to) {
     (:pipe(name), :junction(junction)) | (:junction(junction), :pipe(name)) => any pipe in @pipes {
-      pipe.id == name and @is_open_to(pipe, junction, close)
+      pipe.id == name and @is_open_to(pipe, junction, close, open)
     }
     else => false
   }
@@ -39,40 +46,52 @@ pub spec fn Description.has_route_within(
   starts: [Part],
   to: Part,
   close: [Text],
+  open: [Text],
   steps: Int,
 ) -> Bool {
   decreases max(steps, 0)
 
   if starts.has(to) { return true }
   steps > 0 and any before: Part {
-    @is_step(before, to, close) and @has_route_within(starts, before, close, steps - 1)
+    @is_step(before, to, close, open) and @has_route_within(starts, before, close, open, steps - 1)
   }
 }
 
-// A route leads from one of the starts to this part, once the crew has tried to close these valves.
-pub spec fn Description.has_route(self, starts: [Part], to: Part, close: [Text]) -> Bool {
+// A route leads from one of the starts to this part, once the crew has tried to turn these valves.
+pub spec fn Description.has_route(
+  self,
+  starts: [Part],
+  to: Part,
+  close: [Text],
+  open: [Text],
+) -> Bool {
   opaque
-  any steps: Steps { @has_route_within(starts, to, close, steps.count) }
+  any steps: Steps { @has_route_within(starts, to, close, open, steps.count) }
 }
 
 // A route leads from a source to this part.
-pub spec fn Description.is_fed(self, part: Part, close: [Text]) -> Bool {
-  @has_route(@sources.map(source => Part.junction(source.junction)), part, close)
+pub spec fn Description.is_fed(self, part: Part, close: [Text], open: [Text]) -> Bool {
+  @has_route(@sources.map(source => Part.junction(source.junction)), part, close, open)
 }
 
 // At least one of the customer's connections is fed.
-pub spec fn Description.has_supply(self, customer: Customer, close: [Text]) -> Bool {
-  (any name in customer.pipes { @is_fed(:pipe(name), close) })
-    or any name in customer.junctions { @is_fed(:junction(name), close) }
+pub spec fn Description.has_supply(self, customer: Customer, close: [Text], open: [Text]) -> Bool {
+  (any name in customer.pipes { @is_fed(:pipe(name), close, open) })
+    or any name in customer.junctions { @is_fed(:junction(name), close, open) }
 }
 
-pub spec fn Description.loses_supply(self, customer: Customer, close: [Text]) -> Bool {
-  @has_supply(customer, []) and not @has_supply(customer, close)
+pub spec fn Description.loses_supply(
+  self,
+  customer: Customer,
+  close: [Text],
+  open: [Text],
+) -> Bool {
+  @has_supply(customer, [], []) and not @has_supply(customer, close, open)
 }
 
 // A route would lead from the leak to this part even if the crew tried to close every valve.
 pub spec fn Description.is_in_segment(self, leak: Text, part: Part) -> Bool {
-  @has_route([:pipe(leak)], part, @names(:valve))
+  @has_route([:pipe(leak)], part, @names(:valve), [])
 }
 
 // The valve works, and has the segment on just one side of it.

@@ -27,6 +27,31 @@ test "a caller can describe a network in code, and read all of either outcome" {
   expect network.plan("main").outcome == :impossible(Unstoppable { sources: ["well"] })
 }
 
+test "a caller can ask for a back-feed, and keep its valve closed" {
+  var description = farm()
+  description.junctions.push("C")
+  description.pipes.push(Pipe { id: "link", from: "B", to: "C" })
+  description.valves.push(Valve { id: "V2", pipe: "main", junction: "B" })
+  description.valves.push(Valve { id: "T1", pipe: "link", junction: "B", state: :closed })
+  description.sources.push(Source { id: "tower", junction: "C" })
+  plain = Shutdown { close: ["V1", "V2"], losing_supply: ["barn"], already_dry: [] }
+
+  var network = Network(description)
+  expect network.keep_closed("V2") fails NotClosed { valve: "V2" }
+  expect network.plan("main", backfeed: true).outcome == :isolated(Shutdown {
+    ..plain,
+    open: some(["T1"]),
+    losing_supply: [],
+    back_fed: some(["barn"]),
+  })
+
+  expect network.plan("main").outcome == :isolated(plain)
+
+  network.keep_closed("T1")
+  expect network.plan("main", backfeed: true).outcome
+    == :isolated(Shutdown { ..plain, open: some([]), back_fed: some([]) })
+}
+
 test "a caller can tell each refusal from the others" {
   expect Network(Description { ..farm(), junctions: ["A", "B", "A"] }) fails DuplicateName {
     kind: :junction,

@@ -18,22 +18,22 @@ spec fn Network.links_under(self, close: [Text]) -> [Size] {
 proof fn Network.supply_agrees(self, links: [Size], close: [Text]) {
   require @are_same_valves(links, close)
   claim every place in 0..@layout.graph.place_count {
-    @layout.is_fed(place, links, []) == @description.is_fed(@part_at(place), close)
+    @layout.is_fed(place, links, []) == @description.is_fed(@part_at(place), close, [])
   }
 
   claim every i, customer in @description.customers {
-    @layout.has_supply(i, links, []) == @description.has_supply(customer, close)
+    @layout.has_supply(i, links, []) == @description.has_supply(customer, close, [])
   }
 
   spec sources = @description.sources.map(source => Part.junction(source.junction))
   prove every place in 0..@layout.graph.place_count {
-    @layout.is_fed(place, links, []) == @description.is_fed(@part_at(place), close)
+    @layout.is_fed(place, links, []) == @description.is_fed(@part_at(place), close, [])
   } by {
-    @routes_agree(@layout.open_after(links, []), close, @layout.sources, sources, place)
+    @routes_agree(@layout.open_after(links, []), close, [], @layout.sources, sources, place)
   }
 
   prove every i, customer in @description.customers {
-    @layout.has_supply(i, links, []) == @description.has_supply(customer, close)
+    @layout.has_supply(i, links, []) == @description.has_supply(customer, close, [])
   } by {
     spec places = @layout.customers[i]
     prove every k, name in customer.junctions {
@@ -82,23 +82,23 @@ proof fn Network.customers_by_name(self, shutdown: isolation.Shutdown, close: [T
     i => not @layout.has_supply(i, [], []),
   )
   claim shutdown.losing_supply.map(i => @customers.all[i])
-    == @description.customers_where(customer => @description.loses_supply(customer, close))
+    == @description.customers_where(customer => @description.loses_supply(customer, close, []))
   claim shutdown.already_dry.map(i => @customers.all[i])
-    == @description.customers_where(customer => not @description.has_supply(customer, []))
+    == @description.customers_where(customer => not @description.has_supply(customer, [], []))
 
   @supply_agrees([], [])
   @supply_agrees(shutdown.close, close)
   picks(
     @description.customers,
     shutdown.losing_supply,
-    customer => @description.loses_supply(customer, close),
+    customer => @description.loses_supply(customer, close, []),
     customer => customer.id,
     @customers.all,
   )
   picks(
     @description.customers,
     shutdown.already_dry,
-    customer => not @description.has_supply(customer, []),
+    customer => not @description.has_supply(customer, [], []),
     customer => customer.id,
     @customers.all,
   )
@@ -126,7 +126,8 @@ proof fn Network.named_if_dry(
   require losing == shutdown.losing_supply.map(i => @customers.all[i])
   require dry == shutdown.already_dry.map(i => @customers.all[i])
   claim every customer in @description.customers {
-    @description.has_supply(customer, close) != (losing.has(customer.id) or dry.has(customer.id))
+    @description.has_supply(customer, close, [])
+      != (losing.has(customer.id) or dry.has(customer.id))
   }
 
   @supply_agrees(shutdown.close, close)
@@ -160,8 +161,10 @@ proof fn Network.spared_by_name(
       or every i in shutdown.losing_supply { not @layout.has_supply(i, links, []) }
   }
 
-  claim @description.is_fed(:pipe(leak), other) or every customer in @description.customers {
-    if @description.loses_supply(customer, close) { @description.loses_supply(customer, other) }
+  claim @description.is_fed(:pipe(leak), other, []) or every customer in @description.customers {
+    if @description.loses_supply(customer, close, []) {
+      @description.loses_supply(customer, other, [])
+    }
   }
 
   @supply_agrees([], [])
@@ -177,7 +180,7 @@ proof fn Network.unstoppable_by_name(self, place: Size, leak: Text, sources: [Si
     @layout.sources.size,
     i => @layout.is_in_segment(place, @layout.sources[i]),
   )
-  claim every close: List<Text> { @description.is_fed(:pipe(leak), close) } by {
+  claim every close: List<Text> { @description.is_fed(:pipe(leak), close, []) } by {
     @supply_agrees(@links_under(close), close)
   }
 
