@@ -13,6 +13,7 @@ data Options {
   network: cli.File,        // the network, in JSON
   leak: Text,               // the pipe that's leaking
   stuck: List<Text>,        // a valve that the crew found stuck open
+  backfeed: Bool,           // also say which closed valves to open, to keep customers in supply
   keep_closed: List<Text>,  // a closed valve that mustn't or won't be opened
   as_json: Bool,            // print the plan as JSON
 }
@@ -29,16 +30,18 @@ const exit_output_lost: u8 = 3
 
 fn make_plan(options: Options) -> Plan {
   // The plan is for the given leak, in the file's network, with every --stuck valve stuck open
-  // and every --keep-closed valve locked.
-  claim before Network.plan(network, leak) {
-    leak == options.leak and any io.read(path, _) returned contents {
-      path == options.network.path()
-        and any Description.from_json(source) returned described {
-          source == contents
-            and network.description
-              == described.with_stuck(options.stuck).with_locked(options.keep_closed)
-        }
-    }
+  // and every --keep-closed valve locked. It has a back-feed just if one was asked for.
+  claim before Network.plan(network, leak, backfeed) {
+    leak == options.leak
+      and backfeed == options.backfeed
+      and any io.read(path, _) returned contents {
+        path == options.network.path()
+          and any Description.from_json(source) returned described {
+            source == contents
+              and network.description
+                == described.with_stuck(options.stuck).with_locked(options.keep_closed)
+          }
+      }
   }
 
   claim if succeeds { last Network.plan returned plan and plan == result }
@@ -60,7 +63,7 @@ fn make_plan(options: Options) -> Plan {
     network.keep_closed(valve)
   }
 
-  network.plan(options.leak)
+  network.plan(options.leak, options.backfeed)
 }
 
 fn report_error(exit_code: u8, message: Str) -> u8 {

@@ -1,3 +1,4 @@
+import json
 import server/scenarios { CommandResult, run_command, start_command, write_file }
 
 const village_json: [u8] = embed "../../examples/village.json"
@@ -194,7 +195,7 @@ test "an untidy customer, junction or source doesn't hold up a plan" with scenar
 }
 
 test "--keep-closed is checked, and by itself changes nothing" with scenarios {
-  scenarios.run(main, autostart: false, () => {
+  with_village(() => {
     expect run_on_hill("lane --keep-closed T1 --keep-closed T1") == run_on_hill("lane")
     expect run_on_hill("lane --keep-closed V2") == refused(`valve "V2": it isn't closed`)
     expect run_on_hill("trunk --keep-closed V2") == refused(`valve "V2": it isn't closed`)
@@ -202,5 +203,168 @@ test "--keep-closed is checked, and by itself changes nothing" with scenarios {
     for both in ["--keep-closed T1 --stuck T1", "--stuck T1 --keep-closed T1"] {
       expect run_on_hill("lane {both}") == refused(`valve "T1": it isn't closed`)
     }
+  })
+}
+
+test "a back-feed is printed with the plan" with scenarios {
+  stdout = """
+    The leak in pipe lane can be isolated.
+
+    Valves to close (2):
+      V7
+      V8
+
+    Valves to open (1):
+      T1
+
+    Customers who lose supply: none
+
+    Customers kept in supply by back-feed (1):
+      farm
+
+    Pipes in the segment (1):
+      lane
+
+    """
+  as_json = `{"leak":"lane","segment":{"pipes":["lane"],"junctions":["E"],"stuck_valves":[]},`
+    + `"outcome":{"status":"isolated","close":["V7","V8"],"open":["T1"],"losing_supply":[],`
+    + `"back_fed":["farm"],"already_dry":[]}}`
+  with_village(() => {
+    expect run_on_hill("lane --backfeed") == CommandResult { stdout }
+    expect run_on_hill("lane --backfeed --json") == CommandResult { stdout: "{as_json}\n" }
+  })
+}
+
+test "neither of a back-feed's lists appears unless it's asked for" with scenarios {
+  stdout = """
+    The leak in pipe lane can be isolated.
+
+    Valves to close (2):
+      V7
+      V8
+
+    Customers who lose supply (1):
+      farm
+
+    Pipes in the segment (1):
+      lane
+
+    """
+  as_json = `{"leak":"lane","segment":{"pipes":["lane"],"junctions":["E"],"stuck_valves":[]},`
+    + `"outcome":{"status":"isolated","close":["V7","V8"],"losing_supply":["farm"],`
+    + `"already_dry":[]}}`
+  with_village(() => {
+    expect run_on_hill("lane") == CommandResult { stdout }
+    expect run_on_hill("lane --json") == CommandResult { stdout: "{as_json}\n" }
+  })
+}
+
+test "a valve on the segment's edge isn't opened, and the empty lists say none" with scenarios {
+  stdout = """
+    The leak in pipe lane can be isolated.
+
+    Valves to close (1):
+      V7
+
+    Valves to open: none
+
+    Customers who lose supply (1):
+      farm
+
+    Customers kept in supply by back-feed: none
+
+    Pipes in the segment (2):
+      lane
+      track
+
+    Stuck valves in the segment (1):
+      V8
+
+    """
+  with_village(() => {
+    expect run_on_hill("lane --stuck V8 --backfeed") == CommandResult { stdout }
+  })
+}
+
+// Plans a back-feed on the hill, and sums up each of the shutdown's lists that isn't empty.
+fn backfeed(arguments: Str, changes: [(Str, Str)] = []) -> Text {
+  run = run_on_hill("{arguments} --backfeed --json", changes)
+  expect run.exit_code == 0
+  :isolated(shutdown) = json.decode<Plan>(run.stdout).outcome else panic("it exited with 0")
+  [
+    ("close", shutdown.close),
+    ("open", shutdown.open else panic("a back-feed was asked for")),
+    ("lose", shutdown.losing_supply),
+    ("back-feed", shutdown.back_fed else panic("a back-feed was asked for")),
+    ("dry", shutdown.already_dry),
+  ]
+    .filter(((_, names)) => not names.is_empty())
+    .map(((label, names)) => "{label} {names.join(" ")}")
+    .join(", ")
+}
+
+test "a valve that's locked or kept closed isn't opened, unless it's stuck" with scenarios {
+  locked = [(`"closed"`, `"locked_closed"`)]
+  with_village(() => {
+    expect backfeed("lane --keep-closed T1") == "close V7 V8, lose farm"
+    expect backfeed("lane", locked) == "close V7 V8, lose farm"
+    expect backfeed("lane --keep-closed T1", locked) == "close V7 V8, lose farm"
+    expect backfeed("lane --stuck T1", locked) == "close V7 V8"
+  })
+}
+
+test "a tie that's closed at both ends is dry, so isn't used" with scenarios {
+  changes = [
+    (`"closed"}`, `"closed"}, {"id": "T2", "pipe": "link", "junction": "G", "state": "closed"}`),
+    (`["F"]}`, `["F"]}, {"id": "barn", "pipes": ["link"]}`),
+  ]
+
+  with_village(() => {
+    expect backfeed("lane", changes) == "close V7 V8, lose farm, dry barn"
+  })
+}
+
+test "a feed may take two valves in a row, but only if someone needs both" with scenarios {
+  v3_closed = [(`"north", "junction": "C"`, `"north", "junction": "C", "state": "closed"`)]
+  no_bakery = [
+    (`{"id": "bakery", "pipes": ["north"]},`, ""),
+    (`["north", "west"]`, `["north", "south"]`),
+  ]
+
+  with_village(() => {
+    expect backfeed("west --stuck V4", v3_closed)
+      == "close V1 V2 V5, open V3 T1, back-feed bakery clinic school farm"
+    expect backfeed("west --stuck V4 --keep-closed V3", v3_closed)
+      == "close V1 V2 V5, open T1, lose bakery clinic, back-feed school farm"
+    expect backfeed("west --stuck V4", v3_closed[..] + no_bakery)
+      == "close V1 V2 V5, open T1, back-feed clinic school farm"
+  })
+}
+
+test "one of two feeds is opened, and the other if that one won't open" with scenarios {
+  spur = [
+    (`"to": "G"}`, `"to": "G"}, {"id": "spur", "from": "E", "to": "G"}`),
+    (`"closed"}`, `"closed"}, {"id": "T2", "pipe": "spur", "junction": "E", "state": "closed"}`),
+  ]
+
+  by_t1 = "close V3 V6 V7, open T1, lose school, back-feed farm"
+  by_t2 = "close V3 V6 V7, open T2, lose school, back-feed farm"
+  with_village(() => {
+    expect [by_t1, by_t2].has(backfeed("south", spur))
+    expect backfeed("south --keep-closed T1", spur) == by_t2
+    expect backfeed("south --keep-closed T2", spur) == by_t1
+    expect backfeed("south --keep-closed T1 --keep-closed T2", spur)
+      == "close V3 V6 V7, lose school farm"
+  })
+}
+
+test "--backfeed doesn't change a refusal, or a leak that can't be isolated" with scenarios {
+  with_village(() => {
+    expect run_on_hill("lane --backfeed --keep-closed T1 --stuck T1")
+      == refused(`valve "T1": it isn't closed`)
+    expect run_on_hill("lane --backfeed --keep-closed V9") == refused(`there's no valve named "V9"`)
+    expect run_on_hill("trunk --backfeed").exit_code == 1
+    expect run_on_hill("trunk --backfeed") == run_on_hill("trunk")
+    expect run_on_hill("trunk --backfeed --json") == run_on_hill("trunk --json")
   })
 }

@@ -13,7 +13,9 @@ pub spec fn lines_for(plan: Plan) -> [[u8]] {
       "The leak in pipe ".bytes + shown(plan.leak) + " can be isolated.".bytes,
     ]
       + listing("Valves to close", shutdown.close)
+      + listing_if_asked("Valves to open", shutdown.open)
       + listing("Customers who lose supply", shutdown.losing_supply)
+      + listing_if_asked("Customers kept in supply by back-feed", shutdown.back_fed)
       + listing_if_any("Customers who already had no supply", shutdown.already_dry)
     :impossible(unstoppable) => [
       "The leak in pipe ".bytes + shown(plan.leak) + " CANNOT be isolated.".bytes,
@@ -36,6 +38,10 @@ spec fn listing(title: Str, names: [Text]) -> [[u8]] {
 
 spec fn listing_if_any(title: Str, names: [Text]) -> [[u8]] {
   if names.is_empty() { [] } else { listing(title, names) }
+}
+
+spec fn listing_if_asked(title: Str, asked_for: List<Text>?) -> [[u8]] {
+  if asked_for is some(names) { listing(title, names) } else { [] }
 }
 
 // A name as it's printed. Each character that could disturb the page is replaced.
@@ -67,7 +73,9 @@ pub fn text(plan: Plan) -> Text {
   claim has_line_for_each(lines, plan.segment.stuck_valves)
   claim if plan.outcome is :isolated(shutdown) {
     has_line_for_each(lines, shutdown.close)
+      and has_line_for_each(lines, shutdown.opened())
       and has_line_for_each(lines, shutdown.losing_supply)
+      and has_line_for_each(lines, shutdown.back_fed else [])
       and has_line_for_each(lines, shutdown.already_dry)
   }
 
@@ -79,7 +87,9 @@ pub fn text(plan: Plan) -> Text {
   verdict = match plan.outcome {
     :isolated(shutdown) => "The leak in pipe {leak} can be isolated.\n"
       + section("Valves to close", shutdown.close)
+      + section_if_asked("Valves to open", shutdown.open)
       + section("Customers who lose supply", shutdown.losing_supply)
+      + section_if_asked("Customers kept in supply by back-feed", shutdown.back_fed)
       + section_if_any("Customers who already had no supply", shutdown.already_dry)
     :impossible(unstoppable) => "The leak in pipe {leak} CANNOT be isolated.\n"
       + section("Sources that no working valve shuts off", unstoppable.sources)
@@ -117,6 +127,13 @@ fn section_if_any(title: Str, names: [Text]) -> Text {
   claim is_made_of(result, listing_if_any(title, names))
 
   if names.is_empty() { "" } else { section(title, names) }
+}
+
+fn section_if_asked(title: Str, asked_for: List<Text>?) -> Text {
+  proved require not title.has('\n')
+  claim is_made_of(result, listing_if_asked(title, asked_for))
+
+  if asked_for is some(names) { section(title, names) } else { "" }
 }
 
 fn show(name: Str) -> Text {

@@ -72,3 +72,39 @@ test "a leak that can't be isolated shows its stuck valves" {
 
     """
 }
+
+test "a back-feed's lists come before the already dry, and a name can't add lines to them" {
+  plan = Plan {
+    leak: "P1",
+    segment: Segment { pipes: ["P1"], junctions: [], stuck_valves: [] },
+    outcome: :isolated(Shutdown {
+      close: [],
+      open: some(["Mühlweg 2"]),
+      losing_supply: ["inn"],
+      back_fed: some(["old\nfarm"]),
+      already_dry: ["mill"],
+    }),
+  }
+
+  expect text(plan) == """
+    The leak in pipe P1 can be isolated.
+
+    Valves to close: none
+
+    Valves to open (1):
+      Mühlweg 2
+
+    Customers who lose supply (1):
+      inn
+
+    Customers kept in supply by back-feed (1):
+      old�farm
+
+    Customers who already had no supply (1):
+      mill
+
+    Pipes in the segment (1):
+      P1
+
+    """
+}
