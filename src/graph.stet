@@ -90,6 +90,8 @@ pub spec fn is_sealed(links: [Link], is_open: [Bool], region: [Bool]) -> Bool {
   }
 }
 
+pub spec fn dry_count(is_wet: [Bool]) -> Int { is_wet.count(wet => not wet) }
+
 // These are just the places that were dry and are now wet.
 pub spec fn are_newly_wet(places: [Size], was_wet: [Bool], is_wet: [Bool]) -> Bool {
   was_wet.size == is_wet.size
@@ -126,11 +128,16 @@ pub fn Graph.spread(self, is_open: [Bool], starts: [Size], edit is_wet: List<Boo
   }
 
   claim are_newly_wet(result, old is_wet, is_wet)
+  claim result.size == dry_count(old is_wet) - dry_count(is_wet)
   claim terminates
 
   // The pending places are wet, but their links haven't been followed yet.
   var reached = List<Size>(), pending = List<Size>()
-  for start in starts {
+  for at, start in starts {
+    invariant @is_sound(is_open, starts, old is_wet, is_wet, pending, [])
+    invariant work_left(is_wet, pending) == dry_count(old is_wet)
+    invariant every earlier in starts[..at] { is_wet[earlier] }
+
     proof start_has_route(@links, is_open, starts, start)
     if not is_wet[start] {
       is_wet[start] = true
@@ -140,14 +147,15 @@ pub fn Graph.spread(self, is_open: [Bool], starts: [Size], edit is_wet: List<Boo
 
   while pending.pop() is some(here) {
     // Nothing is wet without a route, and once nothing is pending, no route leads anywhere dry.
-    invariant @is_sound(is_open, starts, is_wet, pending)
+    invariant @is_sound(is_open, starts, old is_wet, is_wet, pending, reached)
     invariant @is_sealed_except(is_open, is_wet, pending, [])
+    invariant reached.size + work_left(is_wet, pending) == dry_count(old is_wet)
     decreases work_left(is_wet, pending)
 
     reached.push(here)
     spec work = work_left(is_wet, pending)
     for at, number in @links_at[here] {
-      invariant @is_sound(is_open, starts, is_wet, pending) and is_wet[here]
+      invariant @is_sound(is_open, starts, old is_wet, is_wet, pending, reached)
       invariant @is_sealed_except(is_open, is_wet, pending, @links_at[here][at..])
       invariant work_left(is_wet, pending) == work
 

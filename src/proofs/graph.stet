@@ -1,18 +1,30 @@
 // The search's invariants, and lemmas about routes.
 part of graph
 
-// Only places that have a route are wet, and only wet places are pending.
+// Only places that have a route are newly wet, and just those are pending or reached.
 spec fn Graph.is_sound(
   self,
   is_open: [Bool],
   starts: [Size],
+  was_wet: [Bool],
   is_wet: [Bool],
   pending: [Size],
+  reached: [Size],
 ) -> Bool {
   is_wet.size == @place_count
-    and (every place in pending { place < @place_count and is_wet[place] })
+    and was_wet.size == @place_count
+    and (every place in pending {
+      place < @place_count and is_wet[place] and not was_wet[place]
+    })
+    and (every place in reached {
+      place < @place_count and is_wet[place] and not was_wet[place]
+    })
     and every place in 0..@place_count {
-      if is_wet[place] { has_route(@links, is_open, starts, place) }
+      if was_wet[place] {
+        is_wet[place]
+      } else if is_wet[place] {
+        has_route(@links, is_open, starts, place) and (pending.has(place) or reached.has(place))
+      }
     }
 }
 
@@ -31,9 +43,7 @@ spec fn Graph.is_sealed_except(
   }
 }
 
-spec fn work_left(is_wet: [Bool], pending: [Size]) -> Int {
-  pending.size + is_wet.count(wet => not wet)
-}
+spec fn work_left(is_wet: [Bool], pending: [Size]) -> Int { pending.size + dry_count(is_wet) }
 
 pub proof fn start_has_route(links: [Link], is_open: [Bool], starts: [Size], place: Size) {
   require starts.has(place)
