@@ -4,7 +4,9 @@
 // Open links join the places into zones. The search gives each dry zone one tie to feed it, working
 // outward from the sources, and then keeps just the feeds that some customer can't do without.
 
-import ./graph { Graph }
+import ./graph { Graph, Link, are_newly_wet, dry_count, has_route, is_sealed }
+
+part proofs/ties
 
 // The tie that brings water to a zone. It takes the water from an earlier feed's zone, or from a
 // place that's wet with no tie open.
@@ -14,6 +16,30 @@ data Zones {
   feeds: List<Feed>,
   is_wet: List<Bool>,    // for each place, once every feed is open
   feed_of: List<Size?>,  // for each place that only a feed makes wet
+}
+
+// A route leads from a source to at least one of a customer's connections.
+pub spec fn is_served(links: [Link], is_open: [Bool], sources: [Size], places: [Size]) -> Bool {
+  any place in places { has_route(links, is_open, sources, place) }
+}
+
+// Shutting just this link would take some customer's water away.
+pub spec fn cuts_off_someone(
+  links: [Link],
+  is_open: [Bool],
+  sources: [Size],
+  customers: [List<Size>],
+  link: Size,
+) -> Bool {
+  link < is_open.size and any places in customers {
+    is_served(links, is_open, sources, places)
+      and not is_served(links, is_open.with_item_at(link, false), sources, places)
+  }
+}
+
+// Which links would be open with every tie open.
+pub spec fn with_every_tie(is_open: [Bool], is_tie: [Bool]) -> [Bool] {
+  range_list(0, is_open.size).map(link => is_open[link] or is_tie.get(link) == true)
 }
 
 // Returns a flag for each link, which is set if it was open or has to be opened. Each customer is
@@ -29,18 +55,68 @@ pub fn open_needed(
   require sources.all(place => place < network.place_count)
   require customers.all(places => places.all(place => place < network.place_count))
 
+  // It shuts nothing, and only opens a tie that a customer can't do without.
+  claim result.size == is_open.size and every link in 0..is_open.size {
+    if is_open[link] { result[link] } else if result[link] { is_tie[link] }
+  }
+
+  claim every link in 0..is_open.size {
+    if result[link] and not is_open[link] {
+      cuts_off_someone(network.links, result, sources, customers, link)
+    }
+  }
+
+  // Opening every tie would serve nobody more.
+  claim every places in customers {
+    if is_served(network.links, with_every_tie(is_open, is_tie), sources, places) {
+      is_served(network.links, result, sources, places)
+    }
+  }
+
+  claim terminates
+
   zones = find_zones(network, is_open, is_tie, sources)
-  is_needed = needed_feeds(zones.feeds, customers.map(places => zones.choices_for(places)))
+  choices = customers.map(places => zones.choices_for(places))
+  is_needed = needed_feeds(zones.feeds, choices)
   var now_open = copy is_open
   for number, feed in zones.feeds {
+    invariant opens_just(zones.feeds[..number], is_needed, is_open, now_open)
+
     if is_needed[number] { now_open[feed.tie] = true }
   }
 
+  prove every number, feed in zones.feeds {
+    if is_needed[number] {
+      cuts_off_someone(network.links, now_open, sources, customers, feed.tie)
+    }
+  } by {
+    zones.feed_is_needed(
+      network, is_open, is_tie, sources, customers, choices, is_needed, now_open, number,
+    )
+  }
+
+  prove every place in 0..network.place_count {
+    if zones.is_kept(is_needed, place) { has_route(network.links, now_open, sources, place) }
+  } by {
+    zones.kept_place_is_fed(network, is_open, is_tie, sources, is_needed, now_open, place)
+  }
+
+  proof graph.routes_stay_inside(
+    network.links,
+    with_every_tie(is_open, is_tie),
+    sources,
+    zones.is_wet,
+  )
   now_open
 }
 
 // The search is breadth first, so each zone is fed through as few ties in a row as it can be.
 fn find_zones(network: Graph, is_open: [Bool], is_tie: [Bool], sources: [Size]) -> Zones {
+  proved require is_open.size == network.links.size, is_tie.size == network.links.size
+  proved require every place in sources { place < network.place_count }
+  claim result.are_sound(network, is_open, is_tie, sources)
+  claim is_sealed(network.links, is_tie, result.is_wet)
+
   var zones = Zones {
     feeds: [],
     is_wet: List.filled(network.place_count, false),
@@ -49,10 +125,29 @@ fn find_zones(network: Graph, is_open: [Bool], is_tie: [Bool], sources: [Size]) 
 
   var wet_places = network.spread(is_open, sources, edit zones.is_wet), done = 0
   while done < wet_places.size {
+    invariant zones.are_sound(network, is_open, is_tie, sources)
+      and are_wet(wet_places, zones.is_wet)
+    invariant wet_places.size + dry_count(zones.is_wet) == network.place_count
+    invariant 0 <= done <= wet_places.size and every i in 0..done {
+      are_ties_wet(network.links, is_tie, zones.is_wet, network.links_at[wet_places[i]])
+    }
+
+    decreases network.place_count - done
+
     here = wet_places[done]
-    for link in network.links_at[here] {
+    for at, link in network.links_at[here] {
+      invariant zones.are_sound(network, is_open, is_tie, sources)
+        and are_wet(wet_places, zones.is_wet)
+      invariant wet_places.size + dry_count(zones.is_wet) == network.place_count
+      invariant done < wet_places.size and wet_places[done] == here
+      invariant every i in 0..done {
+        are_ties_wet(network.links, is_tie, zones.is_wet, network.links_at[wet_places[i]])
+      }
+
+      invariant are_ties_wet(network.links, is_tie, zones.is_wet, network.links_at[here][..at])
+
       if is_tie[link] and not zones.is_wet[network.links[link].other_end(here)] {
-        wet_places += zones.add_feed(network, is_open, link, here)
+        wet_places += zones.add_feed(network, is_open, is_tie, sources, link, here)
       }
     }
 
@@ -64,17 +159,59 @@ fn find_zones(network: Graph, is_open: [Bool], is_tie: [Bool], sources: [Size]) 
 
 // Feeds the dry zone beyond a tie from the wet place at its other end, and returns the zone's
 // places.
-fn Zones.add_feed(edit self, network: Graph, is_open: [Bool], tie: Size, from: Size) -> List<Size> {
+fn Zones.add_feed(
+  edit self,
+  network: Graph,
+  is_open: [Bool],
+  _is_tie: [Bool],
+  _sources: [Size],
+  tie: Size,
+  from: Size,
+) -> List<Size> {
+  proved require @are_sound(network, is_open, _is_tie, _sources)
+  proved require tie < network.links.size
+    and _is_tie[tie]
+    and (network.links[tie].a == from or network.links[tie].b == from)
+  proved require @is_wet[from] and not @is_wet[network.links[tie].other_end(from)]
+  claim @are_sound(network, is_open, _is_tie, _sources)
+  claim are_newly_wet(result, old @is_wet, @is_wet)
+    and result.size == dry_count(old @is_wet) - dry_count(@is_wet)
+  claim every place in 0..network.place_count {
+    if (old @is_wet)[place] { @is_wet[place] }
+  }
+
+  claim @is_wet[network.links[tie].other_end(from)]
+
   feed = Feed { tie, upstream: @feed_of[from] }
-  places = network.spread(is_open, [network.links[tie].other_end(from)], edit @is_wet)
-  for place in places { @feed_of[place] = @feeds.size }
+  outlet = network.links[tie].other_end(from)
+  proof graph.start_has_route(network.links, is_open, [outlet], outlet)
+  places = network.spread(is_open, [outlet], edit @is_wet)
+  for at, place in places {
+    invariant @feed_of.size == network.place_count and every each in 0..network.place_count {
+      if places[..at].has(each) {
+        @feed_of[each] == @feeds.size
+      } else {
+        @feed_of[each] == (old @feed_of)[each]
+      }
+    }
+
+    @feed_of[place] = @feeds.size
+  }
+
   @feeds.push(feed)
+  prove every number in 0..(old @feeds).size {
+    @outlet(network.links, number) == (old self).outlet(network.links, number)
+  }
+
+  prove @outlet(network.links, (old @feeds).size) == outlet
   places
 }
 
 // Any one of these feeds would supply the customer. There are none for a customer who has water
 // anyway, or whom no feed reaches.
 fn Zones.choices_for(self, connections: [Size]) -> List<Size> {
+  claim @are_choices(connections, result)
+
   if connections.any(place => @is_wet[place] and @feed_of[place] is none) { return [] }
   connections.filter_map(place => @feed_of[place])
 }
@@ -84,13 +221,35 @@ fn Zones.choices_for(self, connections: [Size]) -> List<Size> {
 // It decides the feeds from last to first. A customer can wait until their earliest choice, and
 // only needs that one if none of their later choices has been taken.
 fn needed_feeds(feeds: [Feed], choices: [List<Size>]) -> List<Bool> {
+  proved require are_in_order(feeds)
+  proved require every numbers in choices {
+    every number in numbers { number < feeds.size }
+  }
+
+  claim are_needed(feeds, choices, result, 0)
+  claim every numbers in choices { numbers.is_empty() or has_choice(numbers, result) }
+
   var last_chance_for = List.filled(feeds.size, List<Size>())
   for customer, numbers in choices {
+    invariant last_chance_for.size == feeds.size
+    invariant every number, waiting in last_chance_for {
+      every each in waiting { each < customer and choices[each].min() == number }
+    }
+
+    invariant every each in 0..customer {
+      if choices[each].min() is some(earliest) { last_chance_for[earliest].has(each) }
+    }
+
     if numbers.min() is some(earliest) { last_chance_for[earliest].push(customer) }
   }
 
   var is_needed = List.filled(feeds.size, false)
   for number, feed in reverse feeds {
+    invariant are_needed(feeds, choices, is_needed, number)
+    invariant every numbers in choices {
+      if numbers.min() is some(earliest) and earliest >= number { has_choice(numbers, is_needed) }
+    }
+
     if last_chance_for[number].any(customer => not choices[customer].any(each => is_needed[each])) {
       is_needed[number] = true
     }

@@ -50,7 +50,7 @@ pub proof fn start_has_route(links: [Link], is_open: [Bool], starts: [Size], pla
   claim has_route(links, is_open, starts, place)
 }
 
-proof fn route_extends(links: [Link], is_open: [Bool], starts: [Size], from: Size, to: Size) {
+pub proof fn route_extends(links: [Link], is_open: [Bool], starts: [Size], from: Size, to: Size) {
   require has_route(links, is_open, starts, from), is_step(links, is_open, from, to)
   claim has_route(links, is_open, starts, to)
 
