@@ -80,6 +80,53 @@ pub spec fn Layout.is_edge_valve(self, leak: Size, link: Int) -> Bool {
     and @is_in_segment(leak, @graph.links[link].a) != @is_in_segment(leak, @graph.links[link].b)
 }
 
+// No water gets to the leak, or to any place that was dry before.
+pub spec fn Layout.is_safe(self, leak: Size, close: [Size], open: [Size]) -> Bool {
+  not @is_fed(leak, close, open) and every place in 0..@graph.place_count {
+    if @is_fed(place, close, open) { @is_fed(place, [], []) }
+  }
+}
+
+pub spec fn Layout.loses_supply(self, customer: Int, close: [Size], open: [Size]) -> Bool {
+  @has_supply(customer, [], []) and not @has_supply(customer, close, open)
+}
+
+// The back-feed keeps every rule, for a shutdown that closes these valves.
+pub spec fn Layout.is_backfeed_for(self, leak: Size, close: [Size], backfeed: Backfeed) -> Bool {
+  open = backfeed.open
+  lists(open, @joints.size, link => @joints[link] is :closed and open.has(link))
+    and @is_safe(leak, close, open)
+    and (every link in open { @is_needed(link, close, open) })
+    and @spares_the_most(leak, close, open)
+    and lists(backfeed.losing_supply, @customers.size, i => @loses_supply(i, close, open))
+    and lists(
+      backfeed.back_fed,
+      @customers.size,
+      i => @loses_supply(i, close, []) and @has_supply(i, close, open),
+    )
+}
+
+// Leaving just this valve closed would cut off another customer.
+pub spec fn Layout.is_needed(self, link: Size, close: [Size], open: [Size]) -> Bool {
+  any customer in 0..@customers.size {
+    @has_supply(customer, close, open)
+      and not @has_supply(customer, close, open.filter(other => other != link))
+  }
+}
+
+// No other safe choice of valves to close and to open would supply anyone whom this one doesn't.
+pub spec fn Layout.spares_the_most(self, leak: Size, close: [Size], open: [Size]) -> Bool {
+  every other_close: List<Size> {
+    every other_open: List<Size> {
+      if @is_safe(leak, other_close, other_open) {
+        every customer in 0..@customers.size {
+          if @has_supply(customer, other_close, other_open) { @has_supply(customer, close, open) }
+        }
+      }
+    }
+  }
+}
+
 pub fn Layout.isolate(self, leak: Size) -> Isolation {
   require leak < @graph.place_count
 
@@ -175,6 +222,15 @@ pub fn Layout.isolate(self, leak: Size) -> Isolation {
 // Finds the closed valves to open, given the shutdown that `isolate` found for this leak.
 pub fn Layout.find_backfeed(self, leak: Size, shutdown: Shutdown) -> Backfeed {
   require leak < @graph.place_count
+  proved require lists(shutdown.close, @joints.size, link => @is_edge_valve(leak, link))
+  proved require not @is_fed(leak, shutdown.close, [])
+  proved require lists(
+    shutdown.losing_supply,
+    @customers.size,
+    i => @loses_supply(i, shutdown.close, []),
+  )
+  claim @is_backfeed_for(leak, shutdown.close, result)
+  claim terminates
 
   // Water may go wherever it went before, apart from the segment.
   was_wet = @graph.flood(@links_left_open([]), @sources)
@@ -189,9 +245,28 @@ pub fn Layout.find_backfeed(self, leak: Size, shutdown: Shutdown) -> Backfeed {
   })
 
   is_open = ties.open_needed(@graph, @links_left_open(shutdown.close), is_tie, @sources, @customers)
+  open = numbers_where(@joints.size, link => @joints[link] is :closed and is_open[link])
   has_supply = @supplied_through(is_open)
+
+  prove is_open == @open_after(shutdown.close, open)
+  prove are_ties(self, leak, is_tie)
+  proof ties_are_safe(self, leak, shutdown.close, open, was_wet, in_segment)
+  proof ties_spare_the_most(self, leak, shutdown.close, open, is_tie)
+  prove every link in open { @is_needed(link, shutdown.close, open) } by {
+    prove is_open.with_item_at(link, false)
+      == @open_after(shutdown.close, open.filter(other => other != link))
+  }
+
+  proof graph.routes_survive(@graph.links, @open_after(shutdown.close, []), is_open, @sources)
+  proof filter_lists(shutdown.losing_supply, @customers.size, i => has_supply.get(i) == false)
+  proof filter_lists(shutdown.losing_supply, @customers.size, i => has_supply.get(i) == true)
+  prove every customer in 0..@customers.size {
+    has_supply[customer] == @has_supply(customer, shutdown.close, open)
+      and if @has_supply(customer, shutdown.close, []) { has_supply[customer] }
+  }
+
   Backfeed {
-    open: numbers_where(@joints.size, link => @joints[link] is :closed and is_open[link]),
+    open,
     losing_supply: shutdown.losing_supply.filter(customer => not has_supply[customer]),
     back_fed: shutdown.losing_supply.filter(customer => has_supply[customer]),
   }
@@ -248,6 +323,12 @@ fn Layout.links_left_open(self, close: [Size]) -> List<Bool> {
 
 // Returns a flag for each customer, which is set if they have supply through these open links.
 fn Layout.supplied_through(self, is_open: [Bool]) -> List<Bool> {
+  proved require is_open.size == @joints.size
+  claim result.size == @customers.size
+  claim every customer, places in @customers {
+    result[customer] == ties.is_served(@graph.links, is_open, @sources, places)
+  }
+
   is_wet = @graph.flood(is_open, @sources)
   @customers.map(places => places.any(place => is_wet[place]))
 }
