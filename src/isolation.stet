@@ -91,6 +91,13 @@ pub spec fn Layout.loses_supply(self, customer: Int, close: [Size], open: [Size]
   @has_supply(customer, [], []) and not @has_supply(customer, close, open)
 }
 
+// What a back-feed relies on, of all that `isolate` claims.
+pub spec fn Layout.is_shutdown_for(self, leak: Size, shutdown: Shutdown) -> Bool {
+  lists(shutdown.close, @joints.size, link => @is_edge_valve(leak, link))
+    and not @is_fed(leak, shutdown.close, [])
+    and lists(shutdown.losing_supply, @customers.size, i => @loses_supply(i, shutdown.close, []))
+}
+
 // The back-feed keeps every rule, for a shutdown that closes these valves.
 pub spec fn Layout.is_backfeed_for(self, leak: Size, close: [Size], backfeed: Backfeed) -> Bool {
   open = backfeed.open
@@ -222,13 +229,7 @@ pub fn Layout.isolate(self, leak: Size) -> Isolation {
 // Finds the closed valves to open, given the shutdown that `isolate` found for this leak.
 pub fn Layout.find_backfeed(self, leak: Size, shutdown: Shutdown) -> Backfeed {
   require leak < @graph.place_count
-  proved require lists(shutdown.close, @joints.size, link => @is_edge_valve(leak, link))
-  proved require not @is_fed(leak, shutdown.close, [])
-  proved require lists(
-    shutdown.losing_supply,
-    @customers.size,
-    i => @loses_supply(i, shutdown.close, []),
-  )
+  proved require @is_shutdown_for(leak, shutdown)
   claim @is_backfeed_for(leak, shutdown.close, result)
   claim terminates
 

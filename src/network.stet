@@ -7,7 +7,7 @@ import ./legibility { first_hidden_char, is_legible }
 import ./names { DuplicateName, Kind, Names, UnknownName, is_repeated }
 import ./plan { Plan, Segment, Shutdown, Unstoppable }
 
-part proofs/lists, proofs/network, proofs/outcome, proofs/routes
+part proofs/backfeed, proofs/lists, proofs/network, proofs/outcome, proofs/routes
 
 pub type Network {
   // What it was built from, with the crew's reports since. Only claims read it, so it isn't stored.
@@ -230,6 +230,45 @@ pub fn Network.plan(self, leak: Str, backfeed: Bool = false) -> Plan fails Unkno
     }
   }
 
+  // A back-feed's two lists are there just if one was asked for.
+  claim if succeeds and result.outcome is :isolated(shutdown) {
+    (shutdown.open is not none) == backfeed and (shutdown.back_fed is not none) == backfeed
+  }
+
+  // With the valves closed and opened, no water gets to the leak or to a main that was dry.
+  claim if succeeds and result.outcome is :isolated(shutdown) {
+    @description.is_safe(leak, shutdown.close, shutdown.opened())
+  }
+
+  // The crew is only sent to open a valve that's closed, isn't locked, and is needed.
+  claim if succeeds and result.outcome is :isolated(shutdown) and shutdown.open is some(open) {
+    open == @description.valves_where(valve => valve.state is :closed and open.has(valve.id))
+      and every valve in open { @description.is_needed(valve, shutdown.close, open) }
+  }
+
+  // No other back-feed would have spared anyone who still loses supply.
+  claim if succeeds and result.outcome is :isolated(shutdown) and shutdown.open is some(open) {
+    @description.spares_the_most(leak, shutdown.close, open)
+  }
+
+  // The back-fed are just those who keep their supply because of it.
+  claim if succeeds and result.outcome is :isolated(shutdown) and shutdown.back_fed is some(fed) {
+    fed == @description.customers_where(
+      customer => @description.is_back_fed(customer, shutdown.close, shutdown.opened())
+    )
+  }
+
+  // Everyone who'd lose supply without the back-feed is on just one list, and nobody else is.
+  claim if succeeds and result.outcome is :isolated(shutdown) and shutdown.back_fed is some(fed) {
+    every customer in @description.customers {
+      if @description.loses_supply(customer, shutdown.close, []) {
+        fed.has(customer.id) != shutdown.losing_supply.has(customer.id)
+      } else {
+        not fed.has(customer.id) and not shutdown.losing_supply.has(customer.id)
+      }
+    }
+  }
+
   // It only gives up if no choice of valves would do, and it names the sources that are to blame.
   claim if succeeds and result.outcome is :impossible(_) {
     every close: List<Text> { @description.is_fed(:pipe(leak), close, []) }
@@ -259,7 +298,8 @@ pub fn Network.plan(self, leak: Str, backfeed: Bool = false) -> Plan fails Unkno
         already_dry = @customers.of_numbers(shutdown.already_dry)
 
         proof @edge_by_name(place, leak, shutdown.close, valves, close)
-        proof @supply_agrees(shutdown.close, close)
+        proof @supply_agrees(shutdown.close, close, [], [])
+        proof @closing_is_safe(place, leak, shutdown.close, close)
         proof @customers_by_name(shutdown, close)
         proof @named_if_dry(shutdown, close, losing_supply, already_dry)
         prove every other: List<Text> {
@@ -273,9 +313,7 @@ pub fn Network.plan(self, leak: Str, backfeed: Bool = false) -> Plan fails Unkno
         }
 
         var named = Shutdown { close, losing_supply, already_dry }
-        if backfeed {
-          @name_backfeed(@layout.find_backfeed(place, shutdown), edit named)
-        }
+        if backfeed { @add_backfeed(place, leak, shutdown, edit named) }
 
         :isolated(named)
       }
@@ -287,10 +325,39 @@ pub fn Network.plan(self, leak: Str, backfeed: Bool = false) -> Plan fails Unkno
   }
 }
 
-fn Network.name_backfeed(self, found: Backfeed, edit shutdown: Shutdown) {
-  shutdown.open = @valves.of_numbers(@valves_on(found.open))
-  shutdown.losing_supply = @customers.of_numbers(found.losing_supply)
-  shutdown.back_fed = @customers.of_numbers(found.back_fed)
+// Turns a shutdown that opens no valve into one with a back-feed.
+fn Network.add_backfeed(
+  self,
+  place: Size,
+  _leak: Str,
+  plain: isolation.Shutdown,
+  edit named: Shutdown,
+) {
+  proved require is_pipe_at(@description, place, _leak), @are_same_valves(plain.close, named.close)
+  proved require @layout.is_shutdown_for(place, plain)
+  proved require named.already_dry
+    == @description.customers_where(customer => not @description.has_supply(customer, [], []))
+  claim named.close == old named.close and named.already_dry == old named.already_dry
+  claim named.open is some(open)
+    and named.back_fed is some(back_fed)
+    and @is_opening_for(_leak, named.close, open)
+    and @are_customers_for(named.close, open, named.losing_supply, back_fed, named.already_dry)
+
+  found = @layout.find_backfeed(place, plain)
+  proof ascending_pairs(found.open)
+  valves = @valves_on(found.open)
+  open = @valves.of_numbers(valves)
+  losing_supply = @customers.of_numbers(found.losing_supply)
+  back_fed = @customers.of_numbers(found.back_fed)
+
+  proof @opened_by_name(found.open, valves, open)
+  proof @opening_by_name(place, _leak, plain.close, named.close, found, open)
+  proof @back_fed_by_name(
+    place, plain.close, named.close, found, open, losing_supply, back_fed, named.already_dry,
+  )
+  named.open = open
+  named.losing_supply = losing_supply
+  named.back_fed = back_fed
 }
 
 fn Network.name_segment(self, _leak: Str, places: [Size]) -> Segment {

@@ -89,6 +89,43 @@ pub spec fn Description.loses_supply(
   @has_supply(customer, [], []) and not @has_supply(customer, close, open)
 }
 
+// The customer keeps their supply, but wouldn't if no valve were opened.
+pub spec fn Description.is_back_fed(self, customer: Customer, close: [Text], open: [Text]) -> Bool {
+  @loses_supply(customer, close, []) and @has_supply(customer, close, open)
+}
+
+// No water gets to the leak, or to any pipe or junction that was dry before.
+pub spec fn Description.is_safe(self, leak: Text, close: [Text], open: [Text]) -> Bool {
+  not @is_fed(:pipe(leak), close, open)
+    and (every pipe in @pipes {
+      if @is_fed(:pipe(pipe.id), close, open) { @is_fed(:pipe(pipe.id), [], []) }
+    })
+    and every name in @junctions {
+      if @is_fed(:junction(name), close, open) { @is_fed(:junction(name), [], []) }
+    }
+}
+
+// Leaving just this valve closed would cut off another customer.
+pub spec fn Description.is_needed(self, valve: Text, close: [Text], open: [Text]) -> Bool {
+  any customer in @customers {
+    @has_supply(customer, close, open)
+      and not @has_supply(customer, close, open.filter(other => other != valve))
+  }
+}
+
+// No other safe choice of valves to close and to open would supply anyone whom this one doesn't.
+pub spec fn Description.spares_the_most(self, leak: Text, close: [Text], open: [Text]) -> Bool {
+  every other_close: List<Text> {
+    every other_open: List<Text> {
+      if @is_safe(leak, other_close, other_open) {
+        every customer in @customers {
+          if @has_supply(customer, other_close, other_open) { @has_supply(customer, close, open) }
+        }
+      }
+    }
+  }
+}
+
 // A route would lead from the leak to this part even if the crew tried to close every valve.
 pub spec fn Description.is_in_segment(self, leak: Text, part: Part) -> Bool {
   @has_route([:pipe(leak)], part, @names(:valve), [])

@@ -2,7 +2,7 @@
 
 import printf
 import unicode
-import valve_isolation { Plan }
+import valve_isolation { Plan, Shutdown }
 
 part proofs/report
 
@@ -11,12 +11,7 @@ pub spec fn lines_for(plan: Plan) -> [[u8]] {
   verdict = match plan.outcome {
     :isolated(shutdown) => [
       "The leak in pipe ".bytes + shown(plan.leak) + " can be isolated.".bytes,
-    ]
-      + listing("Valves to close", shutdown.close)
-      + listing_if_asked("Valves to open", shutdown.open)
-      + listing("Customers who lose supply", shutdown.losing_supply)
-      + listing_if_asked("Customers kept in supply by back-feed", shutdown.back_fed)
-      + listing_if_any("Customers who already had no supply", shutdown.already_dry)
+    ] + shutdown_listings(shutdown)
     :impossible(unstoppable) => [
       "The leak in pipe ".bytes + shown(plan.leak) + " CANNOT be isolated.".bytes,
     ] + listing("Sources that no working valve shuts off", unstoppable.sources)
@@ -25,6 +20,14 @@ pub spec fn lines_for(plan: Plan) -> [[u8]] {
   verdict
     + listing("Pipes in the segment", plan.segment.pipes)
     + listing_if_any("Stuck valves in the segment", plan.segment.stuck_valves)
+}
+
+spec fn shutdown_listings(shutdown: Shutdown) -> [[u8]] {
+  listing("Valves to close", shutdown.close)
+    + listing_if_asked("Valves to open", shutdown.open)
+    + listing("Customers who lose supply", shutdown.losing_supply)
+    + listing_if_asked("Customers kept in supply by back-feed", shutdown.back_fed)
+    + listing_if_any("Customers who already had no supply", shutdown.already_dry)
 }
 
 // A blank line, a heading with the count, and then a line for each name.
@@ -85,12 +88,8 @@ pub fn text(plan: Plan) -> Text {
 
   leak = show(plan.leak)
   verdict = match plan.outcome {
-    :isolated(shutdown) => "The leak in pipe {leak} can be isolated.\n"
-      + section("Valves to close", shutdown.close)
-      + section_if_asked("Valves to open", shutdown.open)
-      + section("Customers who lose supply", shutdown.losing_supply)
-      + section_if_asked("Customers kept in supply by back-feed", shutdown.back_fed)
-      + section_if_any("Customers who already had no supply", shutdown.already_dry)
+    :isolated(shutdown) =>
+      "The leak in pipe {leak} can be isolated.\n" + shutdown_sections(shutdown)
     :impossible(unstoppable) => "The leak in pipe {leak} CANNOT be isolated.\n"
       + section("Sources that no working valve shuts off", unstoppable.sources)
   }
@@ -101,6 +100,16 @@ pub fn text(plan: Plan) -> Text {
   proof splits_into_lines(page, lines_for(plan))
   proof lists_every_name(plan)
   page
+}
+
+fn shutdown_sections(shutdown: Shutdown) -> Text {
+  claim is_made_of(result, shutdown_listings(shutdown))
+
+  section("Valves to close", shutdown.close)
+    + section_if_asked("Valves to open", shutdown.open)
+    + section("Customers who lose supply", shutdown.losing_supply)
+    + section_if_asked("Customers kept in supply by back-feed", shutdown.back_fed)
+    + section_if_any("Customers who already had no supply", shutdown.already_dry)
 }
 
 // A line break in a name is replaced, so that it can't pass for another line of the plan.

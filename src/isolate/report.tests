@@ -1,4 +1,4 @@
-import valve_isolation { Segment, Shutdown, Unstoppable }
+import valve_isolation { Segment, Unstoppable }
 
 test "a shutdown shows each of its lists, and says so if nobody loses supply" {
   plan = Plan {

@@ -15,25 +15,25 @@ spec fn Network.links_under(self, close: [Text]) -> [Size] {
   )
 }
 
-proof fn Network.supply_agrees(self, links: [Size], close: [Text]) {
-  require @are_same_valves(links, close)
+proof fn Network.supply_agrees(self, links: [Size], close: [Text], ties: [Size], open: [Text]) {
+  require @are_same_valves(links, close), @are_same_valves(ties, open)
   claim every place in 0..@layout.graph.place_count {
-    @layout.is_fed(place, links, []) == @description.is_fed(@part_at(place), close, [])
+    @layout.is_fed(place, links, ties) == @description.is_fed(@part_at(place), close, open)
   }
 
   claim every i, customer in @description.customers {
-    @layout.has_supply(i, links, []) == @description.has_supply(customer, close, [])
+    @layout.has_supply(i, links, ties) == @description.has_supply(customer, close, open)
   }
 
   spec sources = @description.sources.map(source => Part.junction(source.junction))
   prove every place in 0..@layout.graph.place_count {
-    @layout.is_fed(place, links, []) == @description.is_fed(@part_at(place), close, [])
+    @layout.is_fed(place, links, ties) == @description.is_fed(@part_at(place), close, open)
   } by {
-    @routes_agree(@layout.open_after(links, []), close, [], @layout.sources, sources, place)
+    @routes_agree(@layout.open_after(links, ties), close, open, @layout.sources, sources, place)
   }
 
   prove every i, customer in @description.customers {
-    @layout.has_supply(i, links, []) == @description.has_supply(customer, close, [])
+    @layout.has_supply(i, links, ties) == @description.has_supply(customer, close, open)
   } by {
     spec places = @layout.customers[i]
     prove every k, name in customer.junctions {
@@ -86,8 +86,8 @@ proof fn Network.customers_by_name(self, shutdown: isolation.Shutdown, close: [T
   claim shutdown.already_dry.map(i => @customers.all[i])
     == @description.customers_where(customer => not @description.has_supply(customer, [], []))
 
-  @supply_agrees([], [])
-  @supply_agrees(shutdown.close, close)
+  @supply_agrees([], [], [], [])
+  @supply_agrees(shutdown.close, close, [], [])
   picks(
     @description.customers,
     shutdown.losing_supply,
@@ -130,7 +130,7 @@ proof fn Network.named_if_dry(
       != (losing.has(customer.id) or dry.has(customer.id))
   }
 
-  @supply_agrees(shutdown.close, close)
+  @supply_agrees(shutdown.close, close, [], [])
   graph.routes_survive(
     @layout.graph.links,
     @layout.open_after(shutdown.close, []),
@@ -167,9 +167,9 @@ proof fn Network.spared_by_name(
     }
   }
 
-  @supply_agrees([], [])
-  @supply_agrees(shutdown.close, close)
-  @supply_agrees(@links_under(other), other)
+  @supply_agrees([], [], [], [])
+  @supply_agrees(shutdown.close, close, [], [])
+  @supply_agrees(@links_under(other), other, [], [])
 }
 
 proof fn Network.unstoppable_by_name(self, place: Size, leak: Text, sources: [Size]) {
@@ -181,7 +181,7 @@ proof fn Network.unstoppable_by_name(self, place: Size, leak: Text, sources: [Si
     i => @layout.is_in_segment(place, @layout.sources[i]),
   )
   claim every close: List<Text> { @description.is_fed(:pipe(leak), close, []) } by {
-    @supply_agrees(@links_under(close), close)
+    @supply_agrees(@links_under(close), close, [], [])
   }
 
   claim sources.map(i => @sources.all[i]) == @description.sources_where(

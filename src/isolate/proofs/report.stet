@@ -36,6 +36,14 @@ proof fn lists_every_name(plan: Plan) {
   }
 
   claim if plan.outcome is :isolated(shutdown) {
+    has_line_for_each(lines_for(plan), shutdown.opened())
+  }
+
+  claim if plan.outcome is :isolated(shutdown) {
+    has_line_for_each(lines_for(plan), shutdown.back_fed else [])
+  }
+
+  claim if plan.outcome is :isolated(shutdown) {
     has_line_for_each(lines_for(plan), shutdown.already_dry)
   }
 
