@@ -313,11 +313,7 @@ fn Layout.links_left_open(self, close: [Size]) -> List<Bool> {
   claim result == @open_after(close, [])
 
   var is_open = @joints.map(joint => joint is :no_valve | :working | :stuck_open)
-  for at, link in close {
-    invariant is_open == @open_after(close[..at], [])
-
-    is_open[link] = false
-  }
+  for link in close { is_open[link] = false }
 
   is_open
 }

@@ -136,14 +136,6 @@ fn find_zones(network: Graph, is_open: [Bool], is_tie: [Bool], sources: [Size]) 
 
     here = wet_places[done]
     for at, link in network.links_at[here] {
-      invariant zones.are_sound(network, is_open, is_tie, sources)
-        and are_wet(wet_places, zones.is_wet)
-      invariant wet_places.size + dry_count(zones.is_wet) == network.place_count
-      invariant done < wet_places.size and wet_places[done] == here
-      invariant every i in 0..done {
-        are_ties_wet(network.links, is_tie, zones.is_wet, network.links_at[wet_places[i]])
-      }
-
       invariant are_ties_wet(network.links, is_tie, zones.is_wet, network.links_at[here][..at])
 
       if is_tie[link] and not zones.is_wet[network.links[link].other_end(here)] {

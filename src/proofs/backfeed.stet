@@ -52,10 +52,6 @@ proof fn Network.safety_agrees(
 
   @supply_agrees([], [], [], [])
   @supply_agrees(links, close, ties, open)
-  prove every i, pipe in @description.pipes { @part_at(i) == :pipe(pipe.id) }
-  prove every i, name in @description.junctions {
-    @part_at(@description.pipes.size + i) == :junction(name)
-  }
 }
 
 // Closing valves takes water nowhere new.
@@ -86,8 +82,6 @@ proof fn Network.opened_by_name(self, ties: [Size], valves: [Size], open: [Text]
   claim every name in open {
     any valve in @description.valves { valve.id == name }
   }
-
-  prove @are_same_valves(ties, open)
 
   picks(
     @description.valves,

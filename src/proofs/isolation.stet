@@ -90,7 +90,6 @@ proof fn ties_are_safe(
   claim layout.is_safe(leak, edge, open)
 
   prove every source in layout.sources { may_be_fed(layout, leak, source) } by {
-    graph.start_has_route(layout.graph.links, layout.open_after([], []), layout.sources, source)
     if layout.is_in_segment(leak, source) {
       source_in_segment_feeds_leak(layout, leak, source, edge)
     }

@@ -235,6 +235,7 @@ proof fn Zones.cut_zones_are_dry(
     }
   }
 
+  // Any other tie that's open has both of its zones behind the cut, or neither.
   prove every number, feed in @feeds {
     if is_needed[number] and number != cut {
       @is_kept_without(is_needed, cut, network.links[feed.tie].a)
