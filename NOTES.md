@@ -45,6 +45,7 @@
   stopped.
 - A stuck report overrides a record of closed or locked. The valve then counts as open, both before
   and after the shutdown, so a main that it feeds doesn't count as dry.
+- A main that's back-fed gets its water through as few opened valves in a row as it can.
 - The command takes every `--stuck` before any `--keep-closed`, and looks up the leak last. Of
   several bad names, it reports the first in that order.
 - The rule for names goes no further than rule 9. U+2800, which prints as a gap, and both ways of

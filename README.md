@@ -2,7 +2,8 @@
 
 A library, with a small command, that takes a water network and a leaking pipe. It finds the leak's
 segment, says which valves to close and who loses supply, and works around valves that are stuck
-open. If no valves can stop the leak, it says so. Pressure isn't modeled.
+open. It can also say which closed valves to open, to keep customers in supply from the other side.
+If no valves can stop the leak, it says so. Pressure isn't modeled.
 
 ## The command
 
@@ -35,6 +36,48 @@ plan couldn't be printed. Two million pipes take about 3 seconds and 2 GB.
 When you plan again in the middle of a job, leave the network as it was when the job began, so that
 the list still has the customers who've been cut off so far.
 
+### Back-feeds
+
+With `--backfeed`, the plan also says which closed valves to open. In
+[examples/hill.json](examples/hill.json), a water tower lies beyond the farm, behind closed valve
+T1:
+
+    $ out/isolate examples/hill.json lane --backfeed
+    The leak in pipe lane can be isolated.
+
+    Valves to close (2):
+      V7
+      V8
+
+    Valves to open (1):
+      T1
+
+    Customers who lose supply: none
+
+    Customers kept in supply by back-feed (1):
+      farm
+
+    Pipes in the segment (1):
+      lane
+
+A back-feed takes no water to the leak, or to any pipe or junction that was dry before the job.
+Within those limits, it keeps everyone in supply who could be, and each valve that it opens is
+needed by some customer. In the JSON, the outcome gains `open` and `back_fed`. A plan that opens
+100,000 valves takes under a second.
+
+A `locked_closed` valve is never opened. If the crew finds that a valve won't open, plan again with
+`--keep-closed VALVE`, which makes it count as locked, and can be repeated. It's refused for a valve
+that's open, stuck open, or also given to `--stuck`.
+
+A back-feed has limits:
+
+- Pressure isn't checked, so lock the valves between pressure zones.
+- The fewest valves aren't promised. None can be left out, but another choice may be shorter.
+- A tie that's closed at both ends is dry, so it's never used.
+- A new plan doesn't know what the crew opened for an earlier one. **Close again any valve that you
+  opened and that the new plan doesn't list to open,** since it could feed the leak once the segment
+  has grown.
+
 ## The network
 
 A network is a JSON object with five lists, as in [examples/village.json](examples/village.json).
@@ -43,7 +86,7 @@ A network is a JSON object with five lists, as in [examples/village.json](exampl
 |-|-|-|
 | `junctions` | `"B"` | wherever pipes meet or end |
 | `pipes` | `{"id": "north", "from": "B", "to": "C"}` | Water can go either way. |
-| `valves` | `{"id": "V2", "pipe": "north", "junction": "B", "state": "closed"}` | It sits at that end of the pipe. The state is `open` (the default), `closed` or `stuck_open`. |
+| `valves` | `{"id": "V2", "pipe": "north", "junction": "B", "state": "closed"}` | It sits at that end of the pipe. The state is `open` (the default), `closed`, `locked_closed` or `stuck_open`. |
 | `sources` | `{"id": "reservoir", "junction": "A"}` | |
 | `customers` | `{"id": "clinic", "pipes": ["north", "west"], "junctions": ["F"]}` | They have supply while any connection is fed. Either list may be left out. |
 
@@ -68,11 +111,12 @@ Names are never trimmed or corrected, and are matched exactly. The rule has limi
 
 - It leaves the names of junctions, sources and customers free, since an untidy billing record
   mustn't hold up a shutdown.
-- Visible characters that look alike, such as O and 0, are accepted. So are both of Unicode's ways to
-  write `ü`, several spaces in a row inside a name, and symbols that print as a gap, such as U+2800.
-  Two names that differ only in those ways are still easy to mix up.
+- Visible characters that look alike, such as O and 0, are accepted. So are both of Unicode's ways
+  to write `ü`, several spaces in a row inside a name, and symbols that print as a gap, such as
+  U+2800. Two names that differ only in those ways are still easy to mix up.
 
-To give the command a name that begins with a dash, write `--stuck=-V3`, or put `--` before the pipe.
+To give the command a name that begins with a dash, write `--stuck=-V3`, or put `--` before the
+pipe.
 
 ## The library
 
@@ -89,6 +133,10 @@ match network.plan("north").outcome {
 }
 ```
 
+For a back-feed, call `network.plan("lane", backfeed: true)`. The shutdown's `open` and `back_fed`
+are then lists, and otherwise they're none. `network.keep_closed("T1")` locks a closed valve for
+every later plan, until it's reported stuck open.
+
 [valve_isolation.stet](valve_isolation.stet) lists the types that you can import, and
 [src/network.stet](src/network.stet) has those calls. You can also build a
 [Description](src/description.stet) in code, and [src/plan.stet](src/plan.stet) has all that a plan
@@ -101,33 +149,45 @@ short files: [src/validity.stet](src/validity.stet) says which descriptions are 
 [src/legibility.stet](src/legibility.stet) says which names a crew can read back, and
 [src/supply.stet](src/supply.stet) says where water gets to.
 
-**The library.** For every description, series of stuck reports and leak, it's proved that:
+**The library.** For every description, leak, and series of stuck reports and requests to keep a
+valve closed, it's proved that:
 
 - A description is accepted exactly if it's valid. No two parts of one kind share a name, every name
   that's mentioned exists, each valve has an end of its pipe to itself, each customer has a
   connection, and each pipe's and valve's name meets the rule above. A refusal names a part that's
   at fault, or a name that's used twice.
 - Every pipe and valve in a plan has a name that meets that rule.
-- Any pipe gets a plan, and a report is taken for any valve. Other names are refused.
-- With the listed valves closed, no route is left from any source to the leak.
-- A leak is only called impossible if no choice of valves would isolate it, and the sources that
-  are named are exactly those in the segment.
+- Any pipe gets a plan, a stuck report is taken for any valve, and any closed or locked valve can be
+  kept closed. Other names are refused.
+- With the listed valves closed, no route is left from any source to the leak. With the listed
+  valves opened too, there's still none, and no pipe or junction has water that had none before.
+- A leak is only called impossible if no choice of valves to close would isolate it, and the sources
+  that are named are exactly those in the segment.
 - The segment is exactly what can be reached from the leak without passing a working or a closed
   valve, and its stuck valves are exactly those on its pipes. The valves to close are exactly the
   working ones on its edge, so none is stuck or already closed.
 - The customers who lose supply are exactly those who had a route from a source and then have none.
-  No other choice of valves that isolates the leak would spare any of them.
-- Those who had no supply to begin with are listed apart. The two lists together have everyone who
-  ends up dry, and nobody who's still fed.
+  No other choice of valves to close that isolates the leak would spare any of them. If a back-feed
+  was asked for, nor would opening other closed valves, unless that wet the leak or a dry main.
+- The valves to open are closed and not locked, and leaving any one of them closed would cut off
+  another customer. The plan has that list, and the back-fed, just if a back-feed was asked for and
+  the leak can be isolated. Asking changes neither the segment, the valves to close nor the already
+  dry.
+- The back-fed are exactly those who keep their supply, and would lose it if no valve were opened.
+  So everyone who'd lose it then is either back-fed or listed as losing supply, and never both.
+- Those who had no supply to begin with are listed apart. With those who lose supply, that's
+  everyone who ends up dry, and nobody who's still fed.
 - Each list is in the description's order, with no repeats.
-- A report of a stuck valve changes only that valve, and takes no pipe out of any segment. A refused
-  report changes nothing.
-- `Network.new`, `report_stuck` and `plan` always end, and never panic. They can run out of memory.
+- A report of a stuck valve changes only that valve, and takes no pipe out of any segment. Keeping a
+  valve closed locks just that valve. A refused report or request changes nothing.
+- `Network.new`, `report_stuck`, `keep_closed` and `plan` always end, and never panic. They can run
+  out of memory.
 
 **The command.** It's proved that:
 
 - The plan is for the pipe that was named, in the network that the file's JSON stands for, with
-  every `--stuck` valve stuck open.
+  every `--stuck` valve stuck open and every `--keep-closed` valve locked. It asks for a back-feed
+  just if `--backfeed` was given.
 - It only exits with 0 or 1 once it has printed that whole plan, and 0 means that the leak can be
   isolated. The exception is `--help`, which exits with 0.
 - It only gives 2 if it couldn't read the command line or make a plan, and 3 if printing failed.
@@ -142,16 +202,19 @@ The proofs rely on the claims of Stet's own libraries, such as those for JSON.
 **Only tested:**
 
 - The reason that a refusal gives, and its wording. Those are compared with a slow model on 2,500
-  random towns with careless additions.
+  random towns with careless additions. The refusals of `--keep-closed` are tested by examples,
+  including that of a valve that's also given to `--stuck`.
 - Which characters are white space or invisible. The code and the claims both ask Stet's libraries,
   so every character in Unicode is tried in a name, against lists of the model's own.
 - That what a reader sees of a name is enough to give it back. That's tried on random untidy names.
 - That the definitions in the claims mean what the spec does. Whole plans are compared with a slow
-  model, which shares nothing with them, on random towns of up to 60 pipes.
+  model, which shares nothing with them, on random towns of up to 60 pipes. The model checks each
+  back-feed against the rules above, and where there are up to six closed valves, tries every
+  choice.
 - The JSON's field names and defaults, reading the command line, that the command makes a plan for
   good input, and that another project can use the library. These are tested by examples.
 - Size. A script runs the built program on 200,000 pipes, once with all of them in one segment.
-  Nothing is proved about time or memory.
+  Another opens 100,000 valves, side by side and in a row. Nothing is proved about time or memory.
 
 Where the compiler keeps a run-time check on an index in the library's calls, it's proved never to
 fail. Reading and printing aren't proved free of panics.
