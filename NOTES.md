@@ -2,11 +2,13 @@
 
 ## Open questions about the spec
 
-- **Should a second plan know which valves the crew has already opened?** Each plan starts from the
-  network as it was when the job began. If the crew opens a back-feed and then finds a valve stuck,
-  the segment may grow up to the opened valve, which then feeds the leak. The new plan takes that
-  valve to be closed, and so doesn't list it. For now, README.md tells the crew to close again any
-  valve that they opened and that the new plan doesn't list to open.
+- **What should `--skip-dead-ends` do together with `--backfeed`?** The ticket doesn't say. On the
+  hill, `lane --skip-dead-ends` leaves V8 open, but a back-feed opens T1 behind it, and the tower
+  would then feed the leak. So for now, whatever the plan back-feeds isn't a dead end, and with both
+  options V8 is closed. That keeps rules 1 and 6, but asking for a back-feed can now move a valve
+  back to the list to close, so rule 13 speaks of the two lists together. The other way is to close
+  V8 even when no back-feed is asked for. That would count a closed valve as a feed, which SPEC.md
+  doesn't, and send crews to valves with no water behind them.
 
 ## Rules that must always hold
 
@@ -32,14 +34,21 @@
 12. Everyone who'd lose supply without the back-feed is listed either as back-fed or as losing
     supply, and nobody else is on either list.
 13. Asking for a back-feed doesn't change the segment, the valves to close, the already dry or the
-    exit code.
+    exit code. If I skip dead ends, that goes for the valves to close and to leave open together,
+    and a valve only changes lists if leaving it open would let the back-feed reach the leak.
 14. A valve that I've said to keep closed stays locked until it's reported stuck open. A refused
     request changes nothing, and nor does making a plan.
+15. If I skip dead ends, each valve that I'd otherwise be told to close is listed either to close or
+    as one that may be left open, and no other valve is on either list. It may be left open exactly
+    if no source can get water behind it except through the segment, once the listed valves are
+    opened.
+16. Skipping dead ends never changes the segment, any list of customers, the valves to open or the
+    exit code.
 
 ## Other rules
 
-- Every working valve on the segment's edge is listed, even with no source behind it, since a dead
-  end would otherwise drain into the trench.
+- Unless dead ends are skipped, every working valve on the segment's edge is listed to close, even
+  with no source behind it, since a dead end would otherwise drain into the trench.
 - A valve with the segment on both sides, such as one with a bypass, isn't listed.
 - A source can only be shut off by a valve. So give a pump or a tank's outlet a valve if it can be
   stopped.
