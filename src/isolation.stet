@@ -41,6 +41,12 @@ pub data Backfeed {
   back_fed: List<Size>,       // customers who'd have lost supply
 }
 
+// The valves on the segment's edge, sorted by whether there's water behind them.
+pub data Edge {
+  close: List<Size>,       // links
+  leave_open: List<Size>,  // links with only a dead end behind them
+}
+
 // Which links are open once the crew has tried to close some and open others. Only a working valve
 // can be closed, and only a closed one that isn't locked can be opened.
 pub spec fn Layout.open_after(self, close: [Size], open: [Size]) -> [Bool] {
@@ -270,6 +276,24 @@ pub fn Layout.find_backfeed(self, leak: Size, shutdown: Shutdown) -> Backfeed {
     open,
     losing_supply: shutdown.losing_supply.filter(customer => not has_supply[customer]),
     back_fed: shutdown.losing_supply.filter(customer => has_supply[customer]),
+  }
+}
+
+// Finds which of a shutdown's valves have only a dead end behind them. Whatever is fed through the
+// opened valves isn't one, since that water would go on to the leak.
+pub fn Layout.find_dead_ends(self, edge: [Size], open: [Size]) -> Edge {
+  proved require every link in edge { link < @joints.size and @joints[link] is :working }
+  proved require every link in open { link < @joints.size and @joints[link] is :closed }
+
+  var is_open = @links_left_open(edge)
+  for link in open { is_open[link] = true }
+
+  // The segment is dry by now, so water at either end of a valve is behind it.
+  is_wet = @graph.flood(is_open, @sources)
+  holds_water = @graph.links.map(ends => is_wet[ends.a] or is_wet[ends.b])
+  Edge {
+    close: edge.filter(link => holds_water[link]),
+    leave_open: edge.filter(link => not holds_water[link]),
   }
 }
 

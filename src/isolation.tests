@@ -85,3 +85,27 @@ test "no feed goes through a place that was dry" {
   expect row_between_sources([:working, :working, :closed, :closed]).backfeed_for(1)
     == Backfeed { open: [], losing_supply: [1, 2], back_fed: [] }
 }
+
+fn Layout.edge_of(self, leak: Size, open: [Size] = []) -> Edge {
+  @find_dead_ends(@isolate(leak).shutdown().close, open)
+}
+
+test "a valve with no source behind it may be left open" {
+  expect row([:working, :working, :working]).edge_of(1) == Edge { close: [0], leave_open: [1] }
+}
+
+test "a valve with a source behind it is closed, however far off that is" {
+  expect row_between_sources([:working, :working, :working, :stuck_open]).edge_of(1)
+    == Edge { close: [0, 1], leave_open: [] }
+}
+
+test "a closed or locked valve makes a dead end" {
+  expect row_between_sources([:working, :working, each(Joint.closed, Joint.locked_closed)])
+      .edge_of(1)
+    == Edge { close: [0], leave_open: [1] }
+}
+
+test "what's fed through an opened valve isn't a dead end" {
+  expect row_between_sources([:working, :working, :closed]).edge_of(1, open: [2])
+    == Edge { close: [0, 1], leave_open: [] }
+}
