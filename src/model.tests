@@ -314,6 +314,81 @@ test "back-feeds keep the rules in towns of up to 60 pipes" (seed: u64) {
   check_backfeed(town, Network(town).plan(leak, backfeed: true))
 }
 
+// Looks for a source behind a valve on the segment's edge, without going back through the segment.
+fn has_dead_end(town: Description, segment: Segment, valve: Valve, open: [Text]) -> Bool {
+  behind: Part = if segment.pipes.has(valve.pipe) {
+    :junction(valve.junction)
+  } else {
+    :pipe(valve.pipe)
+  }
+
+  shut = town.valves.filter(other => {
+    (other.state is :closed | :locked_closed and not open.has(other.id))
+      or segment.pipes.has(other.pipe)
+      or segment.junctions.has(other.junction)
+  })
+
+  reached = spread(town, shut, [behind])
+  not town.sources.any(source => reached.has(:junction(source.junction)))
+}
+
+// Skipping dead ends should move just their valves, and change nothing else in the plan.
+fn check_skipping(town: Description, plain: Plan, plan: Plan) {
+  :isolated(without) = plain.outcome else {
+    expect plan == plain
+    return
+  }
+
+  open = without.open else []
+  leave_open = town.valves
+    .filter(valve => without.close.has(valve.id) and has_dead_end(town, plain.segment, valve, open))
+    .map(valve => valve.id)
+  close = without.close.filter(id => not leave_open.has(id))
+  expect plan == Plan { ..plain, outcome: :isolated(Shutdown { ..without, close, leave_open }) }
+
+  // The water goes just where it did, and no other valve could have been skipped.
+  expect fed_parts(town, close, open) == fed_parts(town, without.close, open)
+  for valve in close {
+    expect fed_parts(town, close.filter(id => id != valve), open).has(:pipe(plain.leak))
+  }
+}
+
+fn left_open(plan: Plan) -> List<Text> {
+  if plan.outcome is :isolated(shutdown) { shutdown.leave_open else [] } else { [] }
+}
+
+test "dead ends match the model, with and without a back-feed" {
+  var rng = random.new(5), with_dead_ends = 0, with_one_back_fed = 0
+  for round in 0..400 {
+    town = if round % 2 == 0 { random_town(edit rng) } else { town_with_ties(edit rng) }
+    network = Network(town)
+    for pipe in town.pipes {
+      alone = network.plan(pipe.id, skip_dead_ends: true)
+      check_skipping(town, model_plan(town, pipe.id), alone)
+      both = network.plan(pipe.id, backfeed: true, skip_dead_ends: true)
+      check_skipping(town, network.plan(pipe.id, backfeed: true), both)
+
+      if not left_open(alone).is_empty() { with_dead_ends += 1 }
+      if left_open(both) != left_open(alone) { with_one_back_fed += 1 }
+    }
+  }
+
+  // The towns need dead ends, and back-feeds into them, for the checks to mean something.
+  expect with_dead_ends > 500 and with_one_back_fed > 100
+}
+
+test "dead ends match the model in towns of up to 60 pipes" (seed: u64, backfeed: Bool) {
+  var rng = random.new(seed)
+  town = random_town(edit rng, scale: 5)
+  leak = town.pipes[rng.below(town.pipes.size)].id
+  network = Network(town)
+  check_skipping(
+    town,
+    network.plan(leak, backfeed),
+    network.plan(leak, backfeed, skip_dead_ends: true),
+  )
+}
+
 // Every message that could fairly be given for refusing this town.
 fn faults(town: Description) -> List<Text> {
   pipes = town.pipes.map(pipe => pipe.id)

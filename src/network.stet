@@ -169,8 +169,10 @@ pub fn Network.keep_closed(edit self, valve: Str) fails UnknownName | NotClosed 
 }
 
 // Plans the shutdown for a leak in the named pipe. With `backfeed`, it also says which closed
-// valves to open, to keep customers in supply.
-pub fn Network.plan(self, leak: Str, backfeed: Bool = false) -> Plan fails UnknownName {
+// valves to open, to keep customers in supply. With `skip_dead_ends`, a valve that has only a dead
+// end behind it is listed as one that may be left open, and not as one to close.
+pub fn Network.plan(self, leak: Str, backfeed: Bool = false, skip_dead_ends: Bool = false) -> Plan
+    fails UnknownName {
   // There's a plan for a leak in any pipe that there is.
   claim succeeds == @description.has_pipe(leak)
   claim if succeeds { result.leak == leak }
@@ -313,7 +315,8 @@ pub fn Network.plan(self, leak: Str, backfeed: Bool = false) -> Plan fails Unkno
         }
 
         var named = Shutdown { close, losing_supply, already_dry }
-        if backfeed { @add_backfeed(place, leak, shutdown, edit named) }
+        opened = if backfeed { @add_backfeed(place, leak, shutdown, edit named) } else { [] }
+        if skip_dead_ends { @leave_dead_ends_open(shutdown.close, opened, edit named) }
 
         :isolated(named)
       }
@@ -325,14 +328,14 @@ pub fn Network.plan(self, leak: Str, backfeed: Bool = false) -> Plan fails Unkno
   }
 }
 
-// Turns a shutdown that opens no valve into one with a back-feed.
+// Turns a shutdown that opens no valve into one with a back-feed, and returns the links to open.
 fn Network.add_backfeed(
   self,
   place: Size,
   _leak: Str,
   plain: isolation.Shutdown,
   edit named: Shutdown,
-) {
+) -> List<Size> {
   proved require is_pipe_at(@description, place, _leak), @are_same_valves(plain.close, named.close)
   proved require @layout.is_shutdown_for(place, plain)
   proved require named.already_dry
@@ -358,6 +361,14 @@ fn Network.add_backfeed(
   named.open = open
   named.losing_supply = losing_supply
   named.back_fed = back_fed
+  found.open
+}
+
+// Takes the valves with only a dead end behind them off a shutdown's list to close.
+fn Network.leave_dead_ends_open(self, edge: [Size], opened: [Size], edit named: Shutdown) {
+  found = @layout.find_dead_ends(edge, opened)
+  named.close = @valves.of_numbers(@valves_on(found.close))
+  named.leave_open = @valves.of_numbers(@valves_on(found.leave_open))
 }
 
 fn Network.name_segment(self, _leak: Str, places: [Size]) -> Segment {

@@ -9,24 +9,31 @@ pub data Segment { pipes: List<Text>, junctions: List<Text>, stuck_valves: List<
 
 pub type Outcome = isolated(Shutdown) | impossible(Unstoppable)
 
-// `open` and `back_fed` are none unless a back-feed was asked for.
+// `open` and `back_fed` are none unless a back-feed was asked for, and `leave_open` is none
+// unless dead ends are skipped.
 pub data Shutdown {
-  close: List<Text>,             // valves
-  open: List<Text>? = none,      // valves
-  losing_supply: List<Text>,     // customers
-  back_fed: List<Text>? = none,  // customers who'd lose supply if no valve were opened
-  already_dry: List<Text>,       // customers who had no supply to lose
+  close: List<Text>,               // valves
+  leave_open: List<Text>? = none,  // valves with only a dead end behind them
+  open: List<Text>? = none,        // valves
+  losing_supply: List<Text>,       // customers
+  back_fed: List<Text>? = none,    // customers who'd lose supply if no valve were opened
+  already_dry: List<Text>,         // customers who had no supply to lose
 }
 
 pub spec fn Shutdown.opened(self) -> [Text] { @open else [] }
+pub spec fn Shutdown.left_open(self) -> [Text] { @leave_open else [] }
 
 // No working valve lies between these sources and the leak.
 pub data Unstoppable { sources: List<Text> }
 
 // The names that a crew may have to give back.
 pub spec fn Plan.pipes_and_valves(self) -> [Text] {
-  to_turn = if @outcome is :isolated(shutdown) { shutdown.close + shutdown.opened() } else { [] }
-  [@leak] + @segment.pipes + @segment.stuck_valves + to_turn
+  valves = match @outcome {
+    :isolated(shutdown) => shutdown.close + shutdown.left_open() + shutdown.opened()
+    :impossible(_) => []
+  }
+
+  [@leak] + @segment.pipes + @segment.stuck_valves + valves
 }
 
 Plan is Json

@@ -52,6 +52,17 @@ test "a caller can ask for a back-feed, and keep its valve closed" {
     == :isolated(Shutdown { ..plain, open: some([]), back_fed: some([]) })
 }
 
+test "a caller can skip dead ends in one plan, and not in the next" {
+  var description = farm()
+  description.valves.push(Valve { id: "V2", pipe: "main", junction: "B" })
+  plain = Shutdown { close: ["V1", "V2"], losing_supply: ["barn"], already_dry: [] }
+
+  network = Network(description)
+  expect network.plan("main", skip_dead_ends: true).outcome
+    == :isolated(Shutdown { ..plain, close: ["V1"], leave_open: some(["V2"]) })
+  expect network.plan("main").outcome == :isolated(plain)
+}
+
 test "a caller can tell each refusal from the others" {
   expect Network(Description { ..farm(), junctions: ["A", "B", "A"] }) fails DuplicateName {
     kind: :junction,
