@@ -15,6 +15,7 @@ data Options {
   stuck: List<Text>,        // a valve that the crew found stuck open
   backfeed: Bool,           // also say which closed valves to open, to keep customers in supply
   keep_closed: List<Text>,  // a closed valve that mustn't or won't be opened
+  skip_dead_ends: Bool,     // list apart the valves that have only a dead end behind them
   as_json: Bool,            // print the plan as JSON
 }
 
@@ -30,10 +31,11 @@ const exit_output_lost: u8 = 3
 
 fn make_plan(options: Options) -> Plan {
   // The plan is for the given leak, in the file's network, with every --stuck valve stuck open
-  // and every --keep-closed valve locked. It has a back-feed just if one was asked for.
-  claim before Network.plan(network, leak, backfeed) {
+  // and every --keep-closed valve locked. It has a back-feed, and skips dead ends, just if asked.
+  claim before Network.plan(network, leak, backfeed, skip_dead_ends) {
     leak == options.leak
       and backfeed == options.backfeed
+      and skip_dead_ends == options.skip_dead_ends
       and any io.read(path, _) returned contents {
         path == options.network.path()
           and any Description.from_json(source) returned described {
@@ -63,7 +65,7 @@ fn make_plan(options: Options) -> Plan {
     network.keep_closed(valve)
   }
 
-  network.plan(options.leak, options.backfeed)
+  network.plan(options.leak, options.backfeed, options.skip_dead_ends)
 }
 
 fn report_error(exit_code: u8, message: Str) -> u8 {

@@ -1,4 +1,5 @@
 import json
+import valve_isolation { Shutdown }
 import server/scenarios { CommandResult, run_command, start_command, write_file }
 
 const village_json: [u8] = embed "../../examples/village.json"
@@ -11,16 +12,20 @@ fn with_village(scene: fn()) {
   })
 }
 
-// Runs the command on the hill, after each of these replacements in its JSON.
-fn run_on_hill(arguments: Str, changes: [(Str, Str)] = []) -> CommandResult {
-  var hill = copy hill_json
+// Runs the command on a network, after each of these replacements in its JSON.
+fn run_on(network: [u8], arguments: Str, changes: [(Str, Str)] = []) -> CommandResult {
+  var changed = copy network
   for (from, to) in changes {
-    expect hill.contains(from)
-    hill = hill.replace(from, to)
+    expect changed.contains(from)
+    changed = changed.replace(from, to)
   }
 
-  write_file("hill", hill)
-  run_command("hill {arguments}")
+  write_file("changed", changed)
+  run_command("changed {arguments}")
+}
+
+fn run_on_hill(arguments: Str, changes: [(Str, Str)] = []) -> CommandResult {
+  run_on(hill_json, arguments, changes)
 }
 
 fn refused(message: Str) -> CommandResult {
@@ -286,21 +291,30 @@ test "a valve on the segment's edge isn't opened, and the empty lists say none" 
   })
 }
 
-// Plans a back-feed on the hill, and sums up each of the shutdown's lists that isn't empty.
-fn backfeed(arguments: Str, changes: [(Str, Str)] = []) -> Text {
-  run = run_on_hill("{arguments} --backfeed --json", changes)
+fn shutdown_in(run: CommandResult) -> Shutdown {
   expect run.exit_code == 0
   :isolated(shutdown) = json.decode<Plan>(run.stdout).outcome else panic("it exited with 0")
-  [
+  shutdown
+}
+
+// Sums up each of the lists that isn't empty.
+fn summary(lists: [(Str, List<Text>)]) -> Text {
+  lists
+    .filter(((_, names)) => not names.is_empty())
+    .map(((label, names)) => "{label} {names.join(" ")}")
+    .join(", ")
+}
+
+// Plans a back-feed on the hill, and sums it up.
+fn backfeed(arguments: Str, changes: [(Str, Str)] = []) -> Text {
+  shutdown = shutdown_in(run_on_hill("{arguments} --backfeed --json", changes))
+  summary([
     ("close", shutdown.close),
     ("open", shutdown.open else panic("a back-feed was asked for")),
     ("lose", shutdown.losing_supply),
     ("back-feed", shutdown.back_fed else panic("a back-feed was asked for")),
     ("dry", shutdown.already_dry),
-  ]
-    .filter(((_, names)) => not names.is_empty())
-    .map(((label, names)) => "{label} {names.join(" ")}")
-    .join(", ")
+  ])
 }
 
 test "a valve that's locked or kept closed isn't opened, unless it's stuck" with scenarios {
@@ -366,5 +380,119 @@ test "--backfeed doesn't change a refusal, or a leak that can't be isolated" wit
     expect run_on_hill("trunk --backfeed").exit_code == 1
     expect run_on_hill("trunk --backfeed") == run_on_hill("trunk")
     expect run_on_hill("trunk --backfeed --json") == run_on_hill("trunk --json")
+  })
+}
+
+test "a valve on a dead end moves to its own list, but only if that's asked for" with scenarios {
+  skipping = """
+    The leak in pipe lane can be isolated.
+
+    Valves to close (1):
+      V7
+
+    Customers who lose supply (1):
+      farm
+
+    Valves that may be left open (1):
+      V8
+
+    Pipes in the segment (1):
+      lane
+
+    """
+  as_json = `{"leak":"lane","segment":{"pipes":["lane"],"junctions":["E"],"stuck_valves":[]},`
+    + `"outcome":{"status":"isolated","close":["V7"],"leave_open":["V8"],`
+    + `"losing_supply":["farm"],"already_dry":[]}}`
+    + "\n"
+  with_village(() => {
+    expect run_command("village lane --skip-dead-ends") == CommandResult { stdout: skipping }
+    expect run_command("village lane --skip-dead-ends --json") == CommandResult { stdout: as_json }
+
+    expect run_command("village lane").stdout
+      == skipping
+        .replace("Valves that may be left open (1):\n  V8\n\n", "")
+        .replace("(1):\n  V7", "(2):\n  V7\n  V8")
+    expect run_command("village lane --json").stdout
+      == as_json.replace(`["V7"],"leave_open":["V8"]`, `["V7","V8"]`)
+  })
+}
+
+// Plans a shutdown that skips dead ends, and sums it up.
+fn skipping_on(network: [u8], arguments: Str, changes: [(Str, Str)] = []) -> Text {
+  shutdown = shutdown_in(run_on(network, "{arguments} --skip-dead-ends --json", changes))
+  summary([
+    ("close", shutdown.close),
+    ("leave", shutdown.leave_open else panic("dead ends were skipped")),
+    ("open", shutdown.open else []),
+    ("lose", shutdown.losing_supply),
+    ("back-feed", shutdown.back_fed else []),
+    ("dry", shutdown.already_dry),
+  ])
+}
+
+test "no valve is left open where the ring brings water to both" with scenarios {
+  with_village(() => {
+    expect skipping_on(village_json, "north") == "close V2 V3, lose bakery"
+    expect run_command("village north --skip-dead-ends").stdout
+      .contains("\nValves that may be left open: none\n")
+    expect run_command("village north --skip-dead-ends --json").stdout.contains(`"leave_open":[]`)
+  })
+}
+
+test "a dead end may lie beyond a stuck valve, or behind several valves" with scenarios {
+  with_village(() => {
+    expect skipping_on(village_json, "north --stuck V3")
+      == "close V2 V6, leave V7, lose bakery school farm"
+    expect skipping_on(village_json, "west --stuck V4")
+      == "close V1, leave V2 V5, lose bakery clinic school farm"
+  })
+}
+
+test "what has a source of its own isn't a dead end" with scenarios {
+  well = [(`"junction": "A"}`, `"junction": "A"}, {"id": "well", "junction": "F"}`)]
+  with_village(() => {
+    expect skipping_on(village_json, "lane", well) == "close V7 V8"
+    expect skipping_on(village_json, "west --stuck V4", well) == "close V1 V2 V5"
+  })
+}
+
+test "a main that no source feeds has no valve to close" with scenarios {
+  old_main = [
+    (`"E", "F"]`, `"E", "F", "X", "Y", "Z"]`),
+    (`"to": "F"}`, `"to": "F"}, {"id": "old", "from": "X", "to": "Y"}`),
+    (`"to": "Y"}`, `"to": "Y"}, {"id": "stub", "from": "Y", "to": "Z"}`),
+    (`"open"}`, `"open"}, {"id": "V9", "pipe": "stub", "junction": "Y"}`),
+  ]
+
+  with_village(() => {
+    expect skipping_on(village_json, "old", old_main) == "leave V9"
+    expect run_on(village_json, "old --skip-dead-ends", old_main).stdout
+      .contains("\nValves to close: none\n")
+  })
+}
+
+test "--skip-dead-ends doesn't change a leak that can't be isolated" with scenarios {
+  with_village(() => {
+    for arguments in ["village trunk", "village trunk --json"] {
+      expect run_command("{arguments} --skip-dead-ends").exit_code == 1
+      expect run_command("{arguments} --skip-dead-ends") == run_command(arguments)
+    }
+  })
+}
+
+test "a valve isn't left open if a back-feed would reach the leak through it" with scenarios {
+  with_village(() => {
+    expect skipping_on(hill_json, "lane") == "close V7, leave V8, lose farm"
+    expect skipping_on(hill_json, "lane --backfeed") == "close V7 V8, open T1, back-feed farm"
+  })
+}
+
+test "a dead end that the back-feed doesn't use is still skipped" with scenarios {
+  farm_on_lane = [(`"junctions": ["F"]`, `"pipes": ["lane"]`)]
+  with_village(() => {
+    expect skipping_on(hill_json, "lane --backfeed --keep-closed T1")
+      == "close V7, leave V8, lose farm"
+    expect skipping_on(hill_json, "lane --backfeed", farm_on_lane)
+      == "close V7, leave V8, lose farm"
   })
 }

@@ -28,6 +28,7 @@ spec fn shutdown_listings(shutdown: Shutdown) -> [[u8]] {
     + listing("Customers who lose supply", shutdown.losing_supply)
     + listing_if_asked("Customers kept in supply by back-feed", shutdown.back_fed)
     + listing_if_any("Customers who already had no supply", shutdown.already_dry)
+    + listing_if_asked("Valves that may be left open", shutdown.leave_open)
 }
 
 // A blank line, a heading with the count, and then a line for each name.
@@ -76,6 +77,7 @@ pub fn text(plan: Plan) -> Text {
   claim has_line_for_each(lines, plan.segment.stuck_valves)
   claim if plan.outcome is :isolated(shutdown) {
     has_line_for_each(lines, shutdown.close)
+      and has_line_for_each(lines, shutdown.left_open())
       and has_line_for_each(lines, shutdown.opened())
       and has_line_for_each(lines, shutdown.losing_supply)
       and has_line_for_each(lines, shutdown.back_fed else [])
@@ -110,6 +112,7 @@ fn shutdown_sections(shutdown: Shutdown) -> Text {
     + section("Customers who lose supply", shutdown.losing_supply)
     + section_if_asked("Customers kept in supply by back-feed", shutdown.back_fed)
     + section_if_any("Customers who already had no supply", shutdown.already_dry)
+    + section_if_asked("Valves that may be left open", shutdown.leave_open)
 }
 
 // A line break in a name is replaced, so that it can't pass for another line of the plan.

@@ -108,3 +108,41 @@ test "a back-feed's lists come before the already dry, and a name can't add line
 
     """
 }
+
+test "the valves that may be left open come after every list of customers" {
+  plan = Plan {
+    leak: "P1",
+    segment: Segment { pipes: ["P1"], junctions: [], stuck_valves: [] },
+    outcome: :isolated(Shutdown {
+      close: [],
+      leave_open: some(["Mühlweg 2", "V1"]),
+      open: some([]),
+      losing_supply: [],
+      back_fed: some([]),
+      already_dry: ["mill"],
+    }),
+  }
+
+  expect text(plan) == """
+    The leak in pipe P1 can be isolated.
+
+    Valves to close: none
+
+    Valves to open: none
+
+    Customers who lose supply: none
+
+    Customers kept in supply by back-feed: none
+
+    Customers who already had no supply (1):
+      mill
+
+    Valves that may be left open (2):
+      Mühlweg 2
+      V1
+
+    Pipes in the segment (1):
+      P1
+
+    """
+}

@@ -47,6 +47,10 @@ proof fn lists_every_name(plan: Plan) {
     has_line_for_each(lines_for(plan), shutdown.already_dry)
   }
 
+  claim if plan.outcome is :isolated(shutdown) {
+    has_line_for_each(lines_for(plan), shutdown.left_open())
+  }
+
   claim if plan.outcome is :impossible(unstoppable) {
     has_line_for_each(lines_for(plan), unstoppable.sources)
   }
