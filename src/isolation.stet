@@ -140,6 +140,22 @@ pub spec fn Layout.spares_the_most(self, leak: Size, close: [Size], open: [Size]
   }
 }
 
+// Water gets to one end of this link, or to both.
+pub spec fn Layout.has_water_at(self, link: Int, close: [Size], open: [Size]) -> Bool {
+  @graph.links.get(link) is some(ends)
+    and (@is_fed(ends.a, close, open) or @is_fed(ends.b, close, open))
+}
+
+// The valves to close are those of the edge that hold back water, and the rest may be left open.
+pub spec fn Layout.is_split_of(self, edge: [Size], open: [Size], split: Edge) -> Bool {
+  lists(split.close, @joints.size, link => edge.has(link) and @has_water_at(link, edge, open))
+    and lists(
+      split.leave_open,
+      @joints.size,
+      link => edge.has(link) and not @has_water_at(link, edge, open),
+    )
+}
+
 pub fn Layout.isolate(self, leak: Size) -> Isolation {
   require leak < @graph.place_count
 
@@ -282,8 +298,10 @@ pub fn Layout.find_backfeed(self, leak: Size, shutdown: Shutdown) -> Backfeed {
 // Finds which of a shutdown's valves have only a dead end behind them. Whatever is fed through the
 // opened valves isn't one, since that water would go on to the leak.
 pub fn Layout.find_dead_ends(self, edge: [Size], open: [Size]) -> Edge {
-  proved require every link in edge { link < @joints.size and @joints[link] is :working }
+  proved require lists(edge, @joints.size, link => @joints[link] is :working and edge.has(link))
   proved require every link in open { link < @joints.size and @joints[link] is :closed }
+  claim @is_split_of(edge, open, result)
+  claim terminates
 
   var is_open = @links_left_open(edge)
   for link in open { is_open[link] = true }
@@ -291,6 +309,11 @@ pub fn Layout.find_dead_ends(self, edge: [Size], open: [Size]) -> Edge {
   // The segment is dry by now, so water at either end of a valve is behind it.
   is_wet = @graph.flood(is_open, @sources)
   holds_water = @graph.links.map(ends => is_wet[ends.a] or is_wet[ends.b])
+
+  prove is_open == @open_after(edge, open)
+  prove every link in 0..@joints.size { holds_water[link] == @has_water_at(link, edge, open) }
+  proof filter_lists(edge, @joints.size, link => holds_water.get(link) == true)
+  proof filter_lists(edge, @joints.size, link => holds_water.get(link) == false)
   Edge {
     close: edge.filter(link => holds_water[link]),
     leave_open: edge.filter(link => not holds_water[link]),
