@@ -2,12 +2,12 @@
 
 import ./description { Customer, Description, Part, Valve, ValveState, covers }
 import ./graph { Graph, Link }
-import ./isolation { Backfeed, Joint, Layout, lists }
+import ./isolation { Backfeed, Edge, Joint, Layout, lists }
 import ./legibility { first_hidden_char, is_legible }
 import ./names { DuplicateName, Kind, Names, UnknownName, is_repeated }
 import ./plan { Plan, Segment, Shutdown, Unstoppable }
 
-part proofs/backfeed, proofs/lists, proofs/network, proofs/outcome, proofs/routes
+part proofs/backfeed, proofs/dead_ends, proofs/lists, proofs/network, proofs/outcome, proofs/routes
 
 pub type Network {
   // What it was built from, with the crew's reports since. Only claims read it, so it isn't stored.
@@ -185,9 +185,12 @@ pub fn Network.plan(self, leak: Str, backfeed: Bool = false, skip_dead_ends: Boo
   // The segment is all that no valve can part from the leak.
   claim if succeeds { @description.is_segment_of(leak, result.segment) }
 
-  // The valves to close are the working ones on its edge, and they leave no route to the leak.
+  // The valves to close are the working ones on its edge, apart from any that may be left open, and
+  // they leave no route to the leak.
   claim if succeeds and result.outcome is :isolated(shutdown) {
-    shutdown.close == @description.valves_where(valve => @description.is_edge_valve(leak, valve))
+    shutdown.close == @description.valves_where(
+      valve => @description.is_edge_valve(leak, valve) and not shutdown.left_open().has(valve.id)
+    )
   }
 
   claim if succeeds and result.outcome is :isolated(shutdown) {
@@ -271,6 +274,47 @@ pub fn Network.plan(self, leak: Str, backfeed: Bool = false, skip_dead_ends: Boo
     }
   }
 
+  // The valves that may be left open are listed just if that was asked for, and are those with only
+  // a dead end behind them.
+  claim if succeeds and result.outcome is :isolated(shutdown) {
+    (shutdown.leave_open is not none) == skip_dead_ends
+  }
+
+  claim if succeeds and result.outcome is :isolated(shutdown) and skip_dead_ends {
+    shutdown.left_open() == @description.valves_where(
+      valve => @description.has_dead_end(leak, valve, shutdown.opened())
+    )
+  }
+
+  // Each valve on the edge is on just one of the two lists, and no other valve is on either.
+  claim if succeeds and result.outcome is :isolated(shutdown) {
+    every valve in @description.valves {
+      if @description.is_edge_valve(leak, valve) {
+        shutdown.close.has(valve.id) != shutdown.left_open().has(valve.id)
+      } else {
+        not shutdown.close.has(valve.id) and not shutdown.left_open().has(valve.id)
+      }
+    }
+  }
+
+  // A crew that skips dead ends closes no valve for nothing. Without any one, the leak would run
+  // on.
+  claim if succeeds and result.outcome is :isolated(shutdown) and skip_dead_ends {
+    every valve in shutdown.close {
+      @description.holds_back_water(leak, valve, shutdown.close, shutdown.opened())
+    }
+  }
+
+  // Each customer fares just as if the whole edge were closed, with the back-feed or without it.
+  claim if succeeds and result.outcome is :isolated(shutdown) {
+    @description.feeds_alike(
+      leak,
+      shutdown.close,
+      @description.edge_valves(leak),
+      shutdown.opened(),
+    ) and @description.feeds_alike(leak, shutdown.close, @description.edge_valves(leak), [])
+  }
+
   // It only gives up if no choice of valves would do, and it names the sources that are to blame.
   claim if succeeds and result.outcome is :impossible(_) {
     every close: List<Text> { @description.is_fed(:pipe(leak), close, []) }
@@ -316,7 +360,9 @@ pub fn Network.plan(self, leak: Str, backfeed: Bool = false, skip_dead_ends: Boo
 
         var named = Shutdown { close, losing_supply, already_dry }
         opened = if backfeed { @add_backfeed(place, leak, shutdown, edit named) } else { [] }
-        if skip_dead_ends { @leave_dead_ends_open(shutdown.close, opened, edit named) }
+        if skip_dead_ends {
+          @leave_dead_ends_open(place, leak, shutdown.close, opened, edit named)
+        }
 
         :isolated(named)
       }
@@ -341,6 +387,8 @@ fn Network.add_backfeed(
   proved require named.already_dry
     == @description.customers_where(customer => not @description.has_supply(customer, [], []))
   claim named.close == old named.close and named.already_dry == old named.already_dry
+  claim named.leave_open == old named.leave_open
+  claim @are_ties_for(result, named.opened())
   claim named.open is some(open)
     and named.back_fed is some(back_fed)
     and @is_opening_for(_leak, named.close, open)
@@ -365,10 +413,49 @@ fn Network.add_backfeed(
 }
 
 // Takes the valves with only a dead end behind them off a shutdown's list to close.
-fn Network.leave_dead_ends_open(self, edge: [Size], opened: [Size], edit named: Shutdown) {
+fn Network.leave_dead_ends_open(
+  self,
+  _place: Size,
+  _leak: Str,
+  edge: [Size],
+  opened: [Size],
+  edit named: Shutdown,
+) {
+  proved require is_pipe_at(@description, _place, _leak), @are_ties_for(opened, named.opened())
+  proved require lists(edge, @layout.joints.size, link => @layout.is_edge_valve(_place, link))
+  proved require named.close == @description.edge_valves(_leak), @are_same_valves(edge, named.close)
+  proved require not @description.is_fed(:pipe(_leak), named.close, named.opened())
+  claim named == Shutdown { ..old named, close: named.close, leave_open: named.leave_open }
+  claim named.leave_open is some(leave_open)
+    and @are_valves_for(_leak, named.close, leave_open, named.opened())
+    and @is_as_good_as(_leak, named.close, old named.close, named.opened())
+
   found = @layout.find_dead_ends(edge, opened)
-  named.close = @valves.of_numbers(@valves_on(found.close))
-  named.leave_open = @valves.of_numbers(@valves_on(found.leave_open))
+  proof ascending_pairs(found.close)
+  proof ascending_pairs(found.leave_open)
+  to_close = @valves_on(found.close)
+  to_leave = @valves_on(found.leave_open)
+  close = @valves.of_numbers(to_close)
+  leave_open = @valves.of_numbers(to_leave)
+
+  proof @same_valves_by_name(found.close, to_close, close)
+  proof @same_valves_by_name(found.leave_open, to_leave, leave_open)
+  proof @dead_ends_by_name(_place, _leak, edge, opened, named.opened())
+  proof @split_by_name(
+    _place,
+    _leak,
+    edge,
+    opened,
+    named.opened(),
+    found,
+    to_close,
+    to_leave,
+    close,
+    leave_open,
+  )
+  proof @skipping_is_as_good(_place, _leak, edge, opened, named.opened(), found, close)
+  named.close = close
+  named.leave_open = leave_open
 }
 
 fn Network.name_segment(self, _leak: Str, places: [Size]) -> Segment {

@@ -137,6 +137,48 @@ pub spec fn Description.is_edge_valve(self, leak: Text, valve: Valve) -> Bool {
     and @is_in_segment(leak, :pipe(valve.pipe)) != @is_in_segment(leak, :junction(valve.junction))
 }
 
+pub spec fn Description.edge_valves(self, leak: Text) -> [Text] {
+  @valves_where(valve => @is_edge_valve(leak, valve))
+}
+
+// The valve is on the segment's edge. With that whole edge closed and these valves opened, no
+// source gets water to the side of it that's away from the segment.
+pub spec fn Description.has_dead_end(self, leak: Text, valve: Valve, open: [Text]) -> Bool {
+  behind: Part = if @is_in_segment(leak, :pipe(valve.pipe)) {
+    :junction(valve.junction)
+  } else {
+    :pipe(valve.pipe)
+  }
+
+  @is_edge_valve(leak, valve) and not @is_fed(behind, @edge_valves(leak), open)
+}
+
+// Leaving just this valve open would let water get to the leak.
+pub spec fn Description.holds_back_water(
+  self,
+  leak: Text,
+  valve: Text,
+  close: [Text],
+  open: [Text],
+) -> Bool {
+  @is_fed(:pipe(leak), close.filter(other => other != valve), open)
+}
+
+// It makes no difference to the leak, the dry mains or any customer which of these lists is closed.
+pub spec fn Description.feeds_alike(
+  self,
+  leak: Text,
+  close: [Text],
+  other: [Text],
+  open: [Text],
+) -> Bool {
+  @is_fed(:pipe(leak), close, open) == @is_fed(:pipe(leak), other, open)
+    and @is_safe(leak, close, open) == @is_safe(leak, other, open)
+    and every customer in @customers {
+      @has_supply(customer, close, open) == @has_supply(customer, other, open)
+    }
+}
+
 // Each list has just the parts that it should, once each and in the description's order.
 pub spec fn Description.is_segment_of(self, leak: Text, segment: Segment) -> Bool {
   segment.pipes == @pipes.filter(pipe => @is_in_segment(leak, :pipe(pipe.id))).map(pipe => pipe.id)

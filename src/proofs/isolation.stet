@@ -16,7 +16,7 @@ proof fn source_in_segment_feeds_leak(layout: Layout, leak: Size, source: Size, 
 }
 
 // Any choice of valves that stops the leak leaves the whole segment dry.
-proof fn segment_is_dry(layout: Layout, leak: Size, close: [Size], open: [Size]) {
+pub proof fn segment_is_dry(layout: Layout, leak: Size, close: [Size], open: [Size]) {
   require not layout.is_fed(leak, close, open)
   claim every place: Size {
     if layout.is_in_segment(leak, place) { not layout.is_fed(place, close, open) }

@@ -39,6 +39,14 @@ proof fn picks<T: Exact>(
   }
 }
 
+proof fn filters_agree<T: Exact>(items: [T], test: pure fn(T) -> Bool, other: pure fn(T) -> Bool) {
+  require every item in items { test(item) == other(item) }
+  decreases items.size
+  claim items.filter(test) == items.filter(other)
+
+  if items.size > 0 { filters_agree(items[..items.size - 1], test, other) }
+}
+
 proof fn ends_of_pipes(pipes: [Size], ends: [Size]) {
   require is_ascending(pipes), every pipe in pipes { pipe < 1 << 48 }
   require ends == pipes.flat_map(pipe => ends_of(pipe))
