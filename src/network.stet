@@ -374,6 +374,43 @@ pub fn Network.plan(self, leak: Str, backfeed: Bool = false, skip_dead_ends: Boo
   }
 }
 
+// Compares the plan that skips dead ends with the one that doesn't.
+pub proof fn skipping_only_moves_valves(network: Network, leak: Str, backfeed: Bool) {
+  require network.description.has_pipe(leak)
+
+  spec plain = network.plan(leak, backfeed, skip_dead_ends: false)
+  spec skipping = network.plan(leak, backfeed, skip_dead_ends: true)
+
+  claim skipping.segment == plain.segment
+  claim if plain.outcome is :impossible(_) or skipping.outcome is :impossible(_) {
+    skipping == plain
+  }
+
+  // Each valve that the crew would have closed is on just one list, and no other valve is on
+  // either.
+  claim if plain.outcome is :isolated(before) and skipping.outcome is :isolated(after) {
+    every valve in network.description.valves {
+      if before.close.has(valve.id) {
+        after.close.has(valve.id) != after.left_open().has(valve.id)
+      } else {
+        not after.close.has(valve.id) and not after.left_open().has(valve.id)
+      }
+    }
+  }
+
+  // No list of customers changes.
+  claim if plain.outcome is :isolated(before) and skipping.outcome is :isolated(after) {
+    after.losing_supply == before.losing_supply
+      and after.back_fed == before.back_fed
+      and after.already_dry == before.already_dry
+  }
+
+  // Nor do the valves to open.
+  claim if plain.outcome is :isolated(before) and skipping.outcome is :isolated(after) {
+    after.open == before.open
+  }
+}
+
 // Turns a shutdown that opens no valve into one with a back-feed, and returns the links to open.
 fn Network.add_backfeed(
   self,
