@@ -468,15 +468,12 @@ fn Network.leave_dead_ends_open(
     and @is_as_good_as(_leak, named.close, old named.close, named.opened())
 
   found = @layout.find_dead_ends(edge, opened)
-  proof ascending_pairs(found.close)
-  proof ascending_pairs(found.leave_open)
   to_close = @valves_on(found.close)
   to_leave = @valves_on(found.leave_open)
   close = @valves.of_numbers(to_close)
   leave_open = @valves.of_numbers(to_leave)
 
   proof @same_valves_by_name(found.close, to_close, close)
-  proof @same_valves_by_name(found.leave_open, to_leave, leave_open)
   proof @dead_ends_by_name(_place, _leak, edge, opened, named.opened())
   proof @split_by_name(
     _place,

@@ -159,8 +159,6 @@ proof fn Network.alike_by_name(
 
   @supply_agrees(links, close, ties, open)
   @supply_agrees(other_links, other, ties, open)
-  @safety_agrees(place, leak, links, close, ties, open)
-  @safety_agrees(place, leak, other_links, other, ties, open)
 }
 
 proof fn Network.skipping_is_as_good(
@@ -190,11 +188,6 @@ proof fn Network.skipping_is_as_good(
     @description.customers,
     customer => @description.loses_supply(customer, close, open),
     customer => @description.loses_supply(customer, whole, open),
-  )
-  filters_agree(
-    @description.customers,
-    customer => @description.is_back_fed(customer, close, open),
-    customer => @description.is_back_fed(customer, whole, open),
   )
 
   prove every valve in open {

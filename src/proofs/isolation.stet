@@ -162,6 +162,7 @@ proof fn ends_agree(layout: Layout, close: [Size], open: [Size], link: Size) {
   }
 
   if layout.is_fed(ends.b, close, open) {
+    // The link carries water the other way too.
     graph.route_extends(layout.graph.links, is_open, layout.sources, ends.b, ends.a)
   }
 }
@@ -191,9 +192,11 @@ pub proof fn dead_ends_stay_dry(
       layout.is_fed(links[link].a, edge, fewer) == layout.is_fed(links[link].b, edge, fewer)
     }
   } by {
+    // Any other link that ends up open is one that's left open, and so is dry at both ends.
     if before[link] { ends_agree(layout, edge, fewer, link) }
   }
 
+  // So no open link leads out of the places that were fed, and they have every source.
   prove every source in layout.sources { layout.is_fed(source, edge, fewer) } by {
     graph.start_has_route(links, before, layout.sources, source)
   }
