@@ -2,8 +2,9 @@
 
 A library, with a small command, that takes a water network and a leaking pipe. It finds the leak's
 segment, says which valves to close and who loses supply, and works around valves that are stuck
-open. It can also say which closed valves to open, to keep customers in supply from the other side.
-If no valves can stop the leak, it says so. Pressure isn't modeled.
+open. It can also say which closed valves to open, to keep customers in supply from the other side,
+and which valves a crew in a hurry may skip. If no valves can stop the leak, it says so. Pressure
+isn't modeled.
 
 ## The command
 
@@ -78,6 +79,39 @@ A back-feed has limits:
   opened and that the new plan doesn't list to open,** since it could feed the leak once the segment
   has grown.
 
+### Dead ends
+
+With `--skip-dead-ends`, a valve that has only a dead end behind it moves from the valves to close
+to a list of its own:
+
+    $ out/isolate examples/village.json lane --skip-dead-ends
+    The leak in pipe lane can be isolated.
+
+    Valves to close (1):
+      V7
+
+    Customers who lose supply (1):
+      farm
+
+    Valves that may be left open (1):
+      V8
+
+    Pipes in the segment (1):
+      lane
+
+**The dead ends will drain into the trench** if their valves are left open.
+
+A dead end is whatever no source can get water to except through the segment. It may be any size,
+may hold loops and customers, and may lie behind several valves, which then all move. Nothing else
+in the plan changes. In the JSON, the outcome gains `leave_open`. A plan that skips 100,000 valves
+takes under a second.
+
+Closed valves count as closed, unless the plan opens them. So with `--backfeed` too, a main that's
+back-fed isn't a dead end, and its valve stays on the list to close. On the hill, V8 may be left
+open while T1 is closed, but with T1 open it's all that keeps the tower's water from the leak. **If
+you plan again, close every valve that the new plan lists to close before you open any,** even one
+that an earlier plan let you skip.
+
 ## The network
 
 A network is a JSON object with five lists, as in [examples/village.json](examples/village.json).
@@ -137,6 +171,9 @@ For a back-feed, call `network.plan("lane", backfeed: true)`. The shutdown's `op
 are then lists, and otherwise they're none. `network.keep_closed("T1")` locks a closed valve for
 every later plan, until it's reported stuck open.
 
+To skip dead ends, call `network.plan("lane", skip_dead_ends: true)`, with or without `backfeed`.
+The shutdown's `leave_open` is then a list, and otherwise it's none.
+
 [valve_isolation.stet](valve_isolation.stet) lists the types that you can import, and
 [src/network.stet](src/network.stet) has those calls. You can also build a
 [Description](src/description.stet) in code, and [src/plan.stet](src/plan.stet) has all that a plan
@@ -165,16 +202,24 @@ valve closed, it's proved that:
   that are named are exactly those in the segment.
 - The segment is exactly what can be reached from the leak without passing a working or a closed
   valve, and its stuck valves are exactly those on its pipes. The valves to close are exactly the
-  working ones on its edge, so none is stuck or already closed.
+  working ones on its edge, apart from any that may be left open, so none is stuck or already
+  closed.
 - The customers who lose supply are exactly those who had a route from a source and then have none.
   No other choice of valves to close that isolates the leak would spare any of them. If a back-feed
   was asked for, nor would opening other closed valves, unless that wet the leak or a dry main.
 - The valves to open are closed and not locked, and leaving any one of them closed would cut off
   another customer. The plan has that list, and the back-fed, just if a back-feed was asked for and
-  the leak can be isolated. Asking changes neither the segment, the valves to close nor the already
-  dry.
+  the leak can be isolated. Asking changes neither the segment nor the already dry, and nor the
+  valves to close unless dead ends are skipped.
 - The back-fed are exactly those who keep their supply, and would lose it if no valve were opened.
   So everyone who'd lose it then is either back-fed or listed as losing supply, and never both.
+- The plan lists valves that may be left open just if dead ends are skipped and the leak can be
+  isolated. They're exactly the valves on the edge that have no water behind them, once the whole
+  edge is closed and the listed valves are opened. Leaving any other valve on the edge open as well
+  would feed the leak.
+- Each valve that would be closed without skipping dead ends is on just one of those two lists, and
+  no other valve is on either. Skipping changes neither the segment, the valves to open, any list of
+  customers, nor the plan for a leak that can't be isolated.
 - Those who had no supply to begin with are listed apart. With those who lose supply, that's
   everyone who ends up dry, and nobody who's still fed.
 - Each list is in the description's order, with no repeats.
@@ -187,7 +232,7 @@ valve closed, it's proved that:
 
 - The plan is for the pipe that was named, in the network that the file's JSON stands for, with
   every `--stuck` valve stuck open and every `--keep-closed` valve locked. It asks for a back-feed
-  just if `--backfeed` was given.
+  just if `--backfeed` was given, and skips dead ends just if `--skip-dead-ends` was.
 - It only exits with 0 or 1 once it has printed that whole plan, and 0 means that the leak can be
   isolated. The exception is `--help`, which exits with 0.
 - It only gives 2 if it couldn't read the command line or make a plan, and 3 if printing failed.
@@ -210,11 +255,12 @@ The proofs rely on the claims of Stet's own libraries, such as those for JSON.
 - That the definitions in the claims mean what the spec does. Whole plans are compared with a slow
   model, which shares nothing with them, on random towns of up to 60 pipes. The model checks each
   back-feed against the rules above, and where there are up to six closed valves, tries every
-  choice.
+  choice. It finds dead ends by a search of its own from behind each valve.
 - The JSON's field names and defaults, reading the command line, that the command makes a plan for
   good input, and that another project can use the library. These are tested by examples.
 - Size. A script runs the built program on 200,000 pipes, once with all of them in one segment.
-  Another opens 100,000 valves, side by side and in a row. Nothing is proved about time or memory.
+  Another opens 100,000 valves, side by side and in a row, and a third skips 100,000. Nothing is
+  proved about time or memory.
 
 Where the compiler keeps a run-time check on an index in the library's calls, it's proved never to
 fail. Reading and printing aren't proved free of panics.
