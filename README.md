@@ -186,53 +186,73 @@ short files: [src/validity.stet](src/validity.stet) says which descriptions are 
 [src/legibility.stet](src/legibility.stet) says which names a crew can read back, and
 [src/supply.stet](src/supply.stet) says where water gets to.
 
-**The library.** For every description, leak, and series of stuck reports and requests to keep a
-valve closed, it's proved that:
+A valve that's reported stuck counts as open all along, even if it's described as closed. So
+wherever these rules say who or what had water before the job, they count that valve as open.
+
+**The library.** These are proved for every description, leak, and series of stuck reports and
+requests to keep a valve closed.
+
+What it accepts:
 
 - A description is accepted exactly if it's valid. No two parts of one kind share a name, every name
   that's mentioned exists, each valve has an end of its pipe to itself, each customer has a
-  connection, and each pipe's and valve's name meets the rule above. A refusal names a part that's
-  at fault, or a name that's used twice.
-- Every pipe and valve in a plan has a name that meets that rule.
+  connection, and each pipe's and valve's name meets [the rule for names](#names). A refusal
+  names a part that's at fault, or a name that's used twice.
 - Any pipe gets a plan, a stuck report is taken for any valve, and any closed or locked valve can be
   kept closed. Other names are refused.
-- With the listed valves closed, no route is left from any source to the leak. With the listed
-  valves opened too, there's still none, and no pipe or junction has water that had none before.
-- A leak is only called impossible if no choice of valves to close would isolate it, and the sources
-  that are named are exactly those in the segment.
-- The segment is exactly what can be reached from the leak without passing a working or a closed
-  valve, and its stuck valves are exactly those on its pipes. The valves to close are exactly the
-  working ones on its edge, apart from any that may be left open, so none is stuck or already
-  closed.
-- The customers who lose supply are exactly those who had a route from a source and then have none.
-  No other choice of valves to close that isolates the leak would spare any of them. If a back-feed
-  was asked for, nor would opening other closed valves, unless that wet the leak or a dry main.
-- The valves to open are closed and not locked, and leaving any one of them closed would cut off
-  another customer. The plan has that list, and the back-fed, just if a back-feed was asked for and
-  the leak can be isolated. Asking changes neither the segment nor the already dry, and nor the
-  valves to close unless dead ends are skipped.
-- The back-fed are exactly those who keep their supply, and would lose it if no valve were opened.
-  So everyone who'd lose it then is either back-fed or listed as losing supply, and never both.
-- The plan lists valves that may be left open just if dead ends are skipped and the leak can be
-  isolated. They're exactly the valves on the edge that have no water behind them, once the whole
-  edge is closed and the listed valves are opened. Leaving any other valve on the edge open as well
-  would feed the leak.
-- Each valve that would be closed without skipping dead ends is on just one of those two lists, and
-  no other valve is on either. Skipping changes neither the segment, the valves to open, any list of
-  customers, nor the plan for a leak that can't be isolated.
-- Those who had no supply to begin with are listed apart. With those who lose supply, that's
-  everyone who ends up dry, and nobody who's still fed.
-- Each list is in the description's order, with no repeats.
 - A report of a stuck valve changes only that valve, and takes no pipe out of any segment. Keeping a
   valve closed locks just that valve. A refused report or request changes nothing.
 - `Network.new`, `report_stuck`, `keep_closed` and `plan` always end, and never panic. They can run
   out of memory.
 
+Every plan:
+
+- With the listed valves closed, no route is left from any source to the leak.
+- A leak is only called impossible if no choice of valves to close would isolate it. The plan then
+  names exactly the sources in the segment, and lists no customers.
+- The segment is exactly what can be reached from the leak without passing a working or a closed
+  valve, and its stuck valves are exactly those on its pipes.
+- The valves to close are exactly the working ones on the segment's edge, apart from any that may be
+  left open. So none is stuck or already closed.
+- The customers who lose supply are exactly those who had a route from a source and then have none.
+  No other choice of valves to close that isolates the leak would spare any of them.
+- Those who had no supply to begin with are listed apart. With those who lose supply, that's
+  everyone who ends up dry, and nobody who's still fed.
+- Each list is in the description's order, with no repeats, and each pipe's and valve's name in it
+  meets the rule for names.
+
+Back-feeds:
+
+- The plan lists the valves to open and the back-fed exactly when you ask for a back-feed and the
+  leak can be isolated.
+- With the listed valves closed and opened, no water gets to the leak, or to any pipe or junction
+  that was dry before.
+- The valves to open are closed and not locked, and leaving any one of them closed would cut off
+  another customer.
+- No other back-feed would spare anyone who still loses supply, unless it opened a locked valve or
+  took water to the leak or to something that was dry.
+- The back-fed are exactly those who keep their supply, and would lose it if no valve were opened.
+  So everyone who'd lose it then is either back-fed or listed as losing supply, and never both.
+- Asking for a back-feed doesn't change the segment, or who already had no supply. It can only
+  change the valves to close if you also skip dead ends.
+
+Dead ends:
+
+- The plan lists the valves that may be left open exactly when you skip dead ends and the leak can
+  be isolated.
+- They're exactly the valves on the edge that have no water behind them, once the whole edge is
+  closed and the listed valves are opened. Leaving any other valve on the edge open as well would
+  feed the leak.
+- Each valve that you'd close without skipping is listed either to close or as one that may be left
+  open, and never both. No other valve is on either list.
+- Skipping doesn't change the segment, the valves to open, any list of customers, or the plan for a
+  leak that can't be isolated.
+
 **The command.** It's proved that:
 
 - The plan is for the pipe that was named, in the network that the file's JSON stands for, with
   every `--stuck` valve stuck open and every `--keep-closed` valve locked. It asks for a back-feed
-  just if `--backfeed` was given, and skips dead ends just if `--skip-dead-ends` was.
+  exactly when `--backfeed` was given, and skips dead ends exactly when `--skip-dead-ends` was.
 - It only exits with 0 or 1 once it has printed that whole plan, and 0 means that the leak can be
   isolated. The exception is `--help`, which exits with 0.
 - It only gives 2 if it couldn't read the command line or make a plan, and 3 if printing failed.
@@ -246,9 +266,10 @@ The proofs rely on the claims of Stet's own libraries, such as those for JSON.
 
 **Only tested:**
 
-- The reason that a refusal gives, and its wording. Those are compared with a slow model on 2,500
-  random towns with careless additions. The refusals of `--keep-closed` are tested by examples,
-  including that of a valve that's also given to `--stuck`.
+- That the command refuses a mistyped valve after `--stuck` or `--keep-closed`, and doesn't just
+  plan without it, and that it refuses a valve that's given to both. These are tested by examples.
+- The reason that a refusal gives, and its wording. For a description, those are compared with a
+  slow model on 2,500 random towns with careless additions. The rest are tested by examples.
 - Which characters are white space or invisible. The code and the claims both ask Stet's libraries,
   so every character in Unicode is tried in a name, against lists of the model's own.
 - That what a reader sees of a name is enough to give it back. That's tried on random untidy names.
@@ -262,5 +283,5 @@ The proofs rely on the claims of Stet's own libraries, such as those for JSON.
   Another opens 100,000 valves, side by side and in a row, and a third skips 100,000. Nothing is
   proved about time or memory.
 
-Where the compiler keeps a run-time check on an index in the library's calls, it's proved never to
-fail. Reading and printing aren't proved free of panics.
+Reading a network's JSON, even by the library's `Description.from_json`, and printing a plan aren't
+proved free of panics.
