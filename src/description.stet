@@ -54,6 +54,11 @@ pub spec fn Description.with_locked(self, locked: [Text]) -> Description {
   }
 }
 
+// The valves that are described as closed or locked, and are among those reported stuck.
+pub spec fn Description.overridden_by(self, stuck: [Text]) -> [Text] {
+  @valves_where(valve => valve.state is :closed | :locked_closed and stuck.has(valve.id))
+}
+
 Description is Json
 
 // An unknown field is refused, since a misspelled "state" would leave a closed valve open.

@@ -41,7 +41,15 @@ fn has_water(customer: Customer, fed: Set<Part>) -> Bool {
     or customer.junctions.any(id => fed.has(:junction(id)))
 }
 
-fn model_plan(town: Description, leak: Str) -> Plan {
+// The valves that were closed on record, and that the crew's reports have left stuck open.
+fn overridden_in(record: Description, town: Description) -> List<Text> {
+  stuck = town.valves.filter(valve => valve.state is :stuck_open).map(valve => valve.id)
+  record.valves
+    .filter(valve => valve.state is :closed | :locked_closed and stuck.has(valve.id))
+    .map(valve => valve.id)
+}
+
+fn model_plan(town: Description, leak: Str, overridden: [Text] = []) -> Plan {
   inside =
     spread(town, town.valves.filter(valve => valve.state is not :stuck_open), [Part.pipe(leak)])
   segment = Segment {
@@ -57,6 +65,7 @@ fn model_plan(town: Description, leak: Str) -> Plan {
     sources = town.sources.filter(source => inside.has(:junction(source.junction)))
     return Plan {
       leak,
+      overridden,
       segment,
       outcome: :impossible(Unstoppable { sources: sources.map(source => source.id) }),
     }
@@ -76,7 +85,7 @@ fn model_plan(town: Description, leak: Str) -> Plan {
     already_dry: town.customers.filter(each => not has_water(each, before)).map(each => each.id),
   }
 
-  Plan { leak, segment, outcome: :isolated(shutdown) }
+  Plan { leak, overridden, segment, outcome: :isolated(shutdown) }
 }
 
 // Parts of every kind draw on the same few names, and are listed in no particular order.
@@ -132,11 +141,12 @@ fn random_town(edit rng: random.Rng, scale: Size = 1) -> Description {
 test "plans match the model, before and after reports of stuck valves" {
   var rng = random.new(1), impossible = 0, with_losses = 0
   for _ in 0..300 {
-    var town = random_town(edit rng), network = Network(town)
+    record = random_town(edit rng)
+    var town = copy record, network = Network(record)
     for _ in 0..3 {
       for pipe in town.pipes {
         plan = network.plan(pipe.id)
-        expect plan == model_plan(town, pipe.id)
+        expect plan == model_plan(town, pipe.id, overridden_in(record, town))
         match plan.outcome {
           :impossible(_) => impossible += 1
           :isolated(shutdown) => if not shutdown.losing_supply.is_empty() { with_losses += 1 }
@@ -162,8 +172,8 @@ test "plans match the model in towns of up to 60 pipes" (seed: u64) {
 }
 
 // Many back-feeds may be right, so this checks the one in the plan against each of the rules.
-fn check_backfeed(town: Description, plan: Plan) {
-  plain = model_plan(town, plan.leak)
+fn check_backfeed(town: Description, plan: Plan, overridden: [Text] = []) {
+  plain = model_plan(town, plan.leak, overridden)
   :isolated(without) = plain.outcome else {
     expect plan == plain
     return
@@ -279,13 +289,13 @@ fn town_with_ties(edit rng: random.Rng) -> Description {
 test "back-feeds keep the rules, before and after valves are stuck or kept closed" {
   var rng = random.new(4), with_one = 0, with_several = 0
   for round in 0..900 {
-    var town = if round % 3 == 0 { random_town(edit rng) } else { town_with_ties(edit rng) }
-    var network = Network(town)
+    record = if round % 3 == 0 { random_town(edit rng) } else { town_with_ties(edit rng) }
+    var town = copy record, network = Network(record)
     for _ in 0..3 {
       for leak in [town.pipes[rng.below(town.pipes.size)].id, "trunk"] {
         if not town.pipes.any(pipe => pipe.id == leak) { continue }
         plan = network.plan(leak, backfeed: true)
-        check_backfeed(town, plan)
+        check_backfeed(town, plan, overridden_in(record, town))
         if plan.outcome is :isolated(shutdown) and shutdown.open is some(open) {
           if open.size == 1 { with_one += 1 } else if open.size > 2 { with_several += 1 }
         }
@@ -387,6 +397,28 @@ test "dead ends match the model in towns of up to 60 pipes" (seed: u64, backfeed
     network.plan(leak, backfeed),
     network.plan(leak, backfeed, skip_dead_ends: true),
   )
+}
+
+test "every kind of plan names the overridden valves, whatever the order of the reports" (
+  seed: u64,
+  backfeed: Bool,
+  skip_dead_ends: Bool,
+) {
+  var rng = random.new(seed)
+  record = town_with_ties(edit rng)
+  var town = copy record, network = Network(record)
+  for _ in 0..20 {
+    edit valve = town.valves[rng.below(town.valves.size)]
+    if valve.state is :closed | :locked_closed and rng.below(3) == 0 {
+      network.keep_closed(valve.id)
+    } else {
+      valve.state = :stuck_open
+      network.report_stuck(valve.id)
+    }
+
+    leak = town.pipes[rng.below(town.pipes.size)].id
+    expect network.plan(leak, backfeed, skip_dead_ends).overridden == overridden_in(record, town)
+  }
 }
 
 // Every message that could fairly be given for refusing this town.

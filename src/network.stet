@@ -10,8 +10,10 @@ import ./plan { Plan, Segment, Shutdown, Unstoppable }
 part proofs/backfeed, proofs/dead_ends, proofs/lists, proofs/network, proofs/outcome, proofs/routes
 
 pub type Network {
-  // What it was built from, with the crew's reports since. Only claims read it, so it isn't stored.
-  pub readonly description: ProofOnly<Description>,
+  // Only claims read these three, so they aren't stored.
+  pub readonly record: ProofOnly<Description>,       // what it was built from
+  pub readonly reported: ProofOnly<List<Text>>,      // each valve that's been reported stuck since
+  pub readonly description: ProofOnly<Description>,  // the record, as the crew has amended it
   layout: Layout,
   places: Places,
   valves: Names,
@@ -82,6 +84,7 @@ pub fn Network.new(description: Description) -> Network fails DuplicateName | Ba
   // A description is accepted exactly if it's valid, and a refusal names a part that's at fault.
   claim succeeds == description.is_valid()
   claim if succeeds { result.description == description }
+  claim if succeeds { result.record == description and result.reported.is_empty() }
   claim if fails DuplicateName(twice) { is_repeated(description.names(twice.kind), twice.name) }
   claim if fails BadPart(bad) {
     description.has_misfit(bad.kind, bad.name) or description.has_illegible(bad.kind, bad.name)
@@ -112,6 +115,8 @@ pub fn Network.new(description: Description) -> Network fails DuplicateName | Ba
   }
 
   Network {
+    record: proof_only(description),
+    reported: proof_only([]),
     description: proof_only(description),
     layout,
     places,
@@ -129,6 +134,10 @@ pub fn Network.report_stuck(edit self, valve: Str) fails UnknownName {
   // A report is taken for any valve that there is, and changes just that valve.
   claim succeeds == (old @description).valves.any(each => each.id == valve)
   claim if succeeds { @description == (old @description).with_stuck([valve]) }
+  claim if succeeds {
+    @record == old @record and @reported == old @reported + [valve]
+  }
+
   claim if fails { identical(self, old self) }
 
   // Whatever the leak, its segment loses no pipe.
@@ -147,6 +156,7 @@ pub fn Network.report_stuck(edit self, valve: Str) fails UnknownName {
   claim never panics
 
   @layout.mark_stuck(@link_of[@valves.number_of(valve)])
+  @reported = proof_only(@reported + [valve])
   @description = proof_only(@description.with_stuck([valve]))
 }
 
@@ -157,6 +167,7 @@ pub fn Network.keep_closed(edit self, valve: Str) fails UnknownName | NotClosed 
     each => each.id == valve and each.state is :closed | :locked_closed
   )
   claim if succeeds { @description == (old @description).with_locked([valve]) }
+  claim @record == old @record and @reported == old @reported
   claim if fails { identical(self, old self) }
 
   claim terminates
@@ -180,6 +191,20 @@ pub fn Network.plan(self, leak: Str, backfeed: Bool = false, skip_dead_ends: Boo
   // The crew can read back the name of every pipe and valve in it.
   claim if succeeds {
     every name in result.pipes_and_valves() { is_legible(name) }
+  }
+
+  // It names just the valves that are on record as closed and have been reported stuck.
+  claim if succeeds { result.overridden == @record.overridden_by(@reported) }
+
+  // It never counts on water passing a valve that the record has shut without saying so, and it
+  // raises no false alarm.
+  claim if succeeds {
+    every i, valve in @record.valves {
+      result.overridden.has(valve.id)
+        == (valve.is_shut([], [])
+          and @description.valves.get(i) is some(now)
+          and not now.is_shut([], []))
+    }
   }
 
   // The segment is all that no valve can part from the leak.
@@ -381,7 +406,7 @@ pub proof fn skipping_only_moves_valves(network: Network, leak: Str, backfeed: B
   spec plain = network.plan(leak, backfeed, skip_dead_ends: false)
   spec skipping = network.plan(leak, backfeed, skip_dead_ends: true)
 
-  claim skipping.segment == plain.segment
+  claim skipping.segment == plain.segment and skipping.overridden == plain.overridden
   claim if plain.outcome is :impossible(_) or skipping.outcome is :impossible(_) {
     skipping == plain
   }

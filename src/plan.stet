@@ -2,7 +2,12 @@
 
 import json { Json }
 
-pub data Plan { leak: Text, segment: Segment, outcome: Outcome }
+pub data Plan {
+  leak: Text,
+  overridden: List<Text> = [],  // valves on record as closed or locked, and reported stuck open
+  segment: Segment,
+  outcome: Outcome,
+}
 
 // All that can be reached from the leak without passing a working or a closed valve.
 pub data Segment { pipes: List<Text>, junctions: List<Text>, stuck_valves: List<Text> }
@@ -33,8 +38,8 @@ pub spec fn Plan.pipes_and_valves(self) -> [Text] {
     :impossible(_) => []
   }
 
-  [@leak] + @segment.pipes + @segment.stuck_valves + valves
+  [@leak] + @overridden + @segment.pipes + @segment.stuck_valves + valves
 }
 
-Plan is Json
+Plan is Json { omits_defaults = true }
 Outcome is Json { tag = :member("status") }

@@ -52,6 +52,17 @@ test "a caller can ask for a back-feed, and keep its valve closed" {
     == :isolated(Shutdown { ..plain, open: some([]), back_fed: some([]) })
 }
 
+const hill_json: [u8] = embed "../examples/hill.json"
+
+test "a valve that's kept closed is overridden in every plan once it's reported stuck" {
+  var network = Network(Description.from_json(hill_json))
+  network.keep_closed("T1")
+  expect network.plan("lane").overridden == []
+
+  network.report_stuck("T1")
+  for leak in ["lane", "trunk", "lane"] { expect network.plan(leak).overridden == ["T1"] }
+}
+
 test "a caller can skip dead ends in one plan, and not in the next" {
   var description = farm()
   description.valves.push(Valve { id: "V2", pipe: "main", junction: "B" })

@@ -40,6 +40,8 @@ fn make_plan(options: Options) -> Plan {
         path == options.network.path()
           and any Description.from_json(source) returned described {
             source == contents
+              and network.record == described
+              and network.reported == options.stuck
               and network.description
                 == described.with_stuck(options.stuck).with_locked(options.keep_closed)
           }
@@ -53,6 +55,7 @@ fn make_plan(options: Options) -> Plan {
   var network = Network(described)
   for at, valve in options.stuck {
     invariant network.description == described.with_stuck(options.stuck[..at])
+    invariant network.record == described and network.reported == options.stuck[..at]
 
     network.report_stuck(valve)
   }
@@ -61,6 +64,7 @@ fn make_plan(options: Options) -> Plan {
   for at, valve in options.keep_closed {
     invariant network.description
       == described.with_stuck(options.stuck).with_locked(options.keep_closed[..at])
+    invariant network.record == described and network.reported == options.stuck
 
     network.keep_closed(valve)
   }

@@ -20,6 +20,7 @@ pub spec fn lines_for(plan: Plan) -> [[u8]] {
   verdict
     + listing("Pipes in the segment", plan.segment.pipes)
     + listing_if_any("Stuck valves in the segment", plan.segment.stuck_valves)
+    + listing_if_any("Valves on record as closed, now taken as stuck OPEN", plan.overridden)
 }
 
 spec fn shutdown_listings(shutdown: Shutdown) -> [[u8]] {
@@ -75,6 +76,7 @@ pub fn text(plan: Plan) -> Text {
 
   // No valve, customer or source goes missing, and nor does a stuck valve, whatever the outcome.
   claim has_line_for_each(lines, plan.segment.stuck_valves)
+  claim has_line_for_each(lines, plan.overridden)
   claim if plan.outcome is :isolated(shutdown) {
     has_line_for_each(lines, shutdown.close)
       and has_line_for_each(lines, shutdown.left_open())

@@ -27,6 +27,7 @@ proof fn splits_into_lines(page: [u8], lines: [[u8]]) {
 
 proof fn lists_every_name(plan: Plan) {
   claim has_line_for_each(lines_for(plan), plan.segment.stuck_valves)
+  claim has_line_for_each(lines_for(plan), plan.overridden)
   claim if plan.outcome is :isolated(shutdown) {
     has_line_for_each(lines_for(plan), shutdown.close)
   }
