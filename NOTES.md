@@ -44,6 +44,8 @@
     opened.
 16. Skipping dead ends never changes the segment, any list of customers, the valves to open or the
     exit code.
+17. A plan names exactly the valves that are on record as closed or locked and that it takes as open
+    because of my report, wherever they are, and whether or not the leak can be isolated.
 
 ## Other rules
 

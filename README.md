@@ -34,6 +34,24 @@ Repeat `--stuck` for each valve that the crew reports, and add `--json` for outp
 can read. It exits with 0 if the leak can be isolated, 1 if it can't, 2 for bad input, and 3 if the
 plan couldn't be printed. Two million pipes take about 3 seconds and 2 GB.
 
+### A valve that won't open
+
+`--stuck` always means stuck **open**, since the input can't say which way a valve is stuck. The
+report overrides a record of `closed` or `locked_closed`, and the plan then counts on water passing
+that valve. If it's really stuck shut, customers can go dry who aren't listed. **For a valve that
+won't open, use [`--keep-closed`](#back-feeds) instead.**
+
+So that the mistake shows, a plan's last list has each valve whose record was overridden, wherever
+it is, and whether or not the leak can be isolated. On [the hill](examples/hill.json),
+`lane --stuck T1` ends with:
+
+    Valves on record as closed, now taken as stuck OPEN (1):
+      T1
+
+In the JSON, that's `overridden`, beside `leak`. Both forms leave it out when it's empty.
+
+### Planning again
+
 When you plan again in the middle of a job, leave the network as it was when the job began, so that
 the list still has the customers who've been cut off so far.
 
@@ -169,7 +187,8 @@ match network.plan("north").outcome {
 
 For a back-feed, call `network.plan("lane", backfeed: true)`. The shutdown's `open` and `back_fed`
 are then lists, and otherwise they're none. `network.keep_closed("T1")` locks a closed valve for
-every later plan, until it's reported stuck open.
+every later plan, until it's reported stuck open. Every plan's `overridden` lists the valves that
+were described as closed or locked and have been reported stuck, and is empty if there are none.
 
 To skip dead ends, call `network.plan("lane", skip_dead_ends: true)`, with or without `backfeed`.
 The shutdown's `leave_open` is then a list, and otherwise it's none.
@@ -218,6 +237,8 @@ Every plan:
   No other choice of valves to close that isolates the leak would spare any of them.
 - Those who had no supply to begin with are listed apart. With those who lose supply, that's
   everyone who ends up dry, and nobody who's still fed.
+- The overridden valves are exactly those that were described as closed or locked and have been
+  reported stuck. So the plan takes no other valve as open that the description has shut.
 - Each list is in the description's order, with no repeats, and each pipe's and valve's name in it
   meets the rule for names.
 

@@ -19,8 +19,9 @@ pub type Network {
   valves: Names,
   sources: Names,
   customers: Names,
-  valve_on: List<Size?>,  // for each link
-  link_of: List<Size>,    // for each valve
+  valve_on: List<Size?>,   // for each link
+  link_of: List<Size>,     // for each valve
+  overridden: List<Size>,  // the valves that were closed or locked when they were reported stuck
 }
   // The numbered layout is always the described network.
   claim @places.are_from(@description)
@@ -33,6 +34,7 @@ pub type Network {
   claim are_fitted(@description, @layout.joints, @valve_on, @link_of)
   claim are_sources_of(@description, @layout.sources)
   claim are_customers_of(@description, @layout.customers)
+  claim are_overridden(@record, @reported, @description, @overridden)
 
   // However it was made, it has no pipe or valve whose name a crew can't read back.
   claim @description.has_legible_names()
@@ -125,11 +127,13 @@ pub fn Network.new(description: Description) -> Network fails DuplicateName | Ba
     customers,
     valve_on,
     link_of,
+    overridden: [],
   }
 }
 
 // Records that the crew found the named valve stuck open, for every later plan. The crew is
-// believed even if the description says that the valve is closed or locked.
+// believed even if the description says that the valve is closed or locked, and every later plan
+// then lists it as overridden.
 pub fn Network.report_stuck(edit self, valve: Str) fails UnknownName {
   // A report is taken for any valve that there is, and changes just that valve.
   claim succeeds == (old @description).valves.any(each => each.id == valve)
@@ -155,7 +159,10 @@ pub fn Network.report_stuck(edit self, valve: Str) fails UnknownName {
   claim terminates
   claim never panics
 
-  @layout.mark_stuck(@link_of[@valves.number_of(valve)])
+  number = @valves.number_of(valve)
+  link = @link_of[number]
+  if @layout.joints[link] is :closed | :locked_closed { @overridden.push(number) }
+  @layout.mark_stuck(link)
   @reported = proof_only(@reported + [valve])
   @description = proof_only(@description.with_stuck([valve]))
 }
@@ -200,10 +207,7 @@ pub fn Network.plan(self, leak: Str, backfeed: Bool = false, skip_dead_ends: Boo
   // raises no false alarm.
   claim if succeeds {
     every i, valve in @record.valves {
-      result.overridden.has(valve.id)
-        == (valve.is_shut([], [])
-          and @description.valves.get(i) is some(now)
-          and not now.is_shut([], []))
+      result.overridden.has(valve.id) == (valve.is_shut([], []) and @description.lets_water_by(i))
     }
   }
 
@@ -359,6 +363,7 @@ pub fn Network.plan(self, leak: Str, backfeed: Bool = false, skip_dead_ends: Boo
   proof @segments_agree(place, leak)
   Plan {
     leak,
+    overridden: @name_overridden(),
     segment: @name_segment(leak, found.segment),
     outcome: match found.outcome {
       :isolated(shutdown) => {
@@ -515,6 +520,24 @@ fn Network.leave_dead_ends_open(
   proof @skipping_is_as_good(_place, _leak, edge, opened, named.opened(), found, close)
   named.close = close
   named.leave_open = leave_open
+}
+
+fn Network.name_overridden(self) -> List<Text> {
+  claim result == @record.overridden_by(@reported)
+  claim every name in result { is_legible(name) }
+  claim every i, valve in @record.valves {
+    result.has(valve.id) == (valve.is_shut([], []) and @description.lets_water_by(i))
+  }
+
+  valves = @overridden.sorted()
+  proof picks(
+    @record.valves,
+    valves,
+    valve => valve.state is :closed | :locked_closed and @reported.has(valve.id),
+    valve => valve.id,
+    @valves.all,
+  )
+  @valves.of_numbers(valves)
 }
 
 fn Network.name_segment(self, _leak: Str, places: [Size]) -> Segment {

@@ -14,6 +14,11 @@ pub spec fn Valve.is_shut(self, close: [Text], open: [Text]) -> Bool {
   }
 }
 
+// The valve with this number isn't shut, before the crew has turned any.
+pub spec fn Description.lets_water_by(self, number: Int) -> Bool {
+  @valves.get(number) is some(valve) and not valve.is_shut([], [])
+}
+
 // The pipe has an end at this junction, with no shut valve on it.
 pub spec fn Description.is_open_to(
   self,

@@ -49,6 +49,10 @@ lists 'Valves to open' T 1 $ties
 lists 'Customers kept in supply' C 1 $ties
 grep -qx 'Customers who lose supply: none' plan
 
+# The reports come in reverse, and the plan lists them in the description's order.
+timeout 20 "$PROGRAM" fan.json spine $(seq -f '--stuck=T%.0f' 20000 -1 1) > plan
+lists 'Valves on record as closed' T 1 20000
+
 network 1 > row.json
 timeout 20 "$PROGRAM" row.json spine --backfeed > plan
 lists 'Valves to close' V 0 $ties

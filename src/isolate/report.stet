@@ -17,13 +17,24 @@ pub spec fn lines_for(plan: Plan) -> [[u8]] {
     ] + listing("Sources that no working valve shuts off", unstoppable.sources)
   }
 
-  verdict
-    + listing("Pipes in the segment", plan.segment.pipes)
+  verdict + common_listings(plan)
+}
+
+// The lists that follow either verdict.
+spec fn common_listings(plan: Plan) -> [[u8]] {
+  listing("Pipes in the segment", plan.segment.pipes)
     + listing_if_any("Stuck valves in the segment", plan.segment.stuck_valves)
     + listing_if_any("Valves on record as closed, now taken as stuck OPEN", plan.overridden)
 }
 
 spec fn shutdown_listings(shutdown: Shutdown) -> [[u8]] {
+  claim has_line_for_each(result, shutdown.close)
+  claim has_line_for_each(result, shutdown.left_open())
+  claim has_line_for_each(result, shutdown.opened())
+  claim has_line_for_each(result, shutdown.losing_supply)
+  claim has_line_for_each(result, shutdown.back_fed else [])
+  claim has_line_for_each(result, shutdown.already_dry)
+
   listing("Valves to close", shutdown.close)
     + listing_if_asked("Valves to open", shutdown.open)
     + listing("Customers who lose supply", shutdown.losing_supply)
@@ -98,12 +109,18 @@ pub fn text(plan: Plan) -> Text {
       + section("Sources that no working valve shuts off", unstoppable.sources)
   }
 
-  page = verdict
-    + section("Pipes in the segment", plan.segment.pipes)
-    + section_if_any("Stuck valves in the segment", plan.segment.stuck_valves)
+  page = verdict + common_sections(plan)
   proof splits_into_lines(page, lines_for(plan))
   proof lists_every_name(plan)
   page
+}
+
+fn common_sections(plan: Plan) -> Text {
+  claim is_made_of(result, common_listings(plan))
+
+  section("Pipes in the segment", plan.segment.pipes)
+    + section_if_any("Stuck valves in the segment", plan.segment.stuck_valves)
+    + section_if_any("Valves on record as closed, now taken as stuck OPEN", plan.overridden)
 }
 
 fn shutdown_sections(shutdown: Shutdown) -> Text {

@@ -57,6 +57,27 @@ spec fn are_fitted(
     }
 }
 
+// A valve that's closed on record is still closed until it's reported stuck, and from then on it's
+// listed, once. No other valve is closed or listed.
+spec fn are_overridden(
+  record: Description,
+  reported: [Text],
+  description: Description,
+  listed: [Size],
+) -> Bool {
+  record.valves.size == description.valves.size
+    and (every j in 0..listed.size {
+      listed[j] < record.valves.size and every i in 0..j { listed[i] != listed[j] }
+    })
+    and every number, valve in record.valves {
+      was_closed = valve.state is :closed | :locked_closed
+      now = description.valves[number]
+      now.id == valve.id
+        and (now.state is :closed | :locked_closed) == (was_closed and not reported.has(valve.id))
+        and listed.has(number) == (was_closed and reported.has(valve.id))
+    }
+}
+
 spec fn is_pipe_at(description: Description, place: Int, name: Text) -> Bool {
   description.pipes.get(place) is some(pipe) and pipe.id == name
 }
