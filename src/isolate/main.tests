@@ -230,6 +230,9 @@ test "a back-feed is printed with the plan" with scenarios {
     Pipes in the segment (1):
       lane
 
+    Close every valve that's listed to close before you open any.
+    If you plan again, close any valve you opened that the new plan doesn't list to open.
+
     """
   as_json = `{"leak":"lane","segment":{"pipes":["lane"],"junctions":["E"],"stuck_valves":[]},`
     + `"outcome":{"status":"isolated","close":["V7","V8"],"open":["T1"],"losing_supply":[],`
@@ -599,6 +602,39 @@ test "a report that overrides no record of closed adds no list" with scenarios {
         expect run.exit_code == 0
         expect not run.stdout.contains(overridden_heading) and not run.stdout.contains("overridden")
       }
+    }
+  })
+}
+
+const warnings = """
+  Close every valve that's listed to close before you open any.
+  If you plan again, close any valve you opened that the new plan doesn't list to open.
+
+  """
+
+test "a plan that opens a valve ends with the warnings, after every list" with scenarios {
+  v3_closed = [(`"north", "junction": "C"`, `"north", "junction": "C", "state": "closed"`)]
+  with_village(() => {
+    expect run_on_hill("lane --backfeed --skip-dead-ends").stdout
+      .ends_with("\nPipes in the segment (1):\n  lane\n\n{warnings}")
+    expect backfeed("lane --stuck V3", v3_closed) == "close V7 V8, open T1, back-feed farm"
+    expect run_on_hill("lane --backfeed --stuck V3", v3_closed).stdout
+      .ends_with("\n{overridden_heading} (1):\n  V3\n\n{warnings}")
+  })
+}
+
+test "a plan that opens no valve has no warnings, and nor has any JSON" with scenarios {
+  with_village(() => {
+    for arguments in [
+      "lane",
+      "lane --skip-dead-ends",
+      "lane --backfeed --stuck V8",
+      "lane --backfeed --json",
+      "lane --backfeed --skip-dead-ends --json",
+    ] {
+      run = run_on_hill(arguments)
+      expect run.exit_code == 0
+      for warning in warnings.lines() { expect not run.stdout.contains(warning) }
     }
   })
 }

@@ -106,6 +106,9 @@ test "a back-feed's lists come before the already dry, and a name can't add line
     Pipes in the segment (1):
       P1
 
+    Close every valve that's listed to close before you open any.
+    If you plan again, close any valve you opened that the new plan doesn't list to open.
+
     """
 }
 
