@@ -17,7 +17,18 @@ pub spec fn lines_for(plan: Plan) -> [[u8]] {
     ] + listing("Sources that no working valve shuts off", unstoppable.sources)
   }
 
-  verdict + common_listings(plan)
+  verdict + common_listings(plan) + if opens_a_valve(plan) { [[]] + warning_lines() } else { [] }
+}
+
+spec fn opens_a_valve(plan: Plan) -> Bool {
+  plan.outcome is :isolated(shutdown) and not shutdown.opened().is_empty()
+}
+
+spec fn warning_lines() -> [[u8]] {
+  [
+    "Close every valve that's listed to close before you open any.".bytes,
+    "If you plan again, close any valve you opened that the new plan doesn't list to open.".bytes,
+  ]
 }
 
 // The lists that follow either verdict.
@@ -100,6 +111,9 @@ pub fn text(plan: Plan) -> Text {
   claim if plan.outcome is :impossible(unstoppable) {
     has_line_for_each(lines, unstoppable.sources)
   }
+
+  // A crew that's sent to open a valve gets both warnings, and no other crew gets either.
+  claim every warning in warning_lines() { lines.has(warning) == opens_a_valve(plan) }
 
   leak = show(plan.leak)
   verdict = match plan.outcome {
