@@ -46,6 +46,8 @@
     exit code.
 17. A plan names exactly the valves that are on record as closed or locked and that it takes as open
     because of my report, wherever they are, and whether or not the leak can be isolated.
+18. A printed plan ends with the two warnings about opening valves exactly when it sends me to open
+    one.
 
 ## Other rules
 

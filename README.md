@@ -79,6 +79,12 @@ T1:
     Pipes in the segment (1):
       lane
 
+    Close every valve that's listed to close before you open any.
+    If you plan again, close any valve you opened that the new plan doesn't list to open.
+
+A printed plan ends with those two warnings whenever it lists a valve to open. The JSON and the
+library's plan don't have them, so a program that shows a plan to a crew should add its own.
+
 A back-feed takes no water to the leak, or to any pipe or junction that was dry before the job.
 Within those limits, it keeps everyone in supply who could be, and each valve that it opens is
 needed by some customer. In the JSON, the outcome gains `open` and `back_fed`. A plan that opens
@@ -278,8 +284,9 @@ Dead ends:
   isolated. The exception is `--help`, which exits with 0.
 - It only gives 2 if it couldn't read the command line or make a plan, and 3 if printing failed.
 - The printed plan has the verdict, and each list under its own heading with a line for each name,
-  and no other lines, whatever the names hold. It leaves out the segment's junctions. With `--json`,
-  the output stands for exactly the plan.
+  whatever the names hold. It ends with the two warnings exactly if it lists a valve to open, and it
+  has no other lines. It leaves out the segment's junctions. With `--json`, the output stands for
+  exactly the plan.
 - Every pipe and valve is printed by its exact name, byte for byte. Only the JSON is sure to have
   the exact names of customers and sources.
 

@@ -17,7 +17,11 @@ pub spec fn lines_for(plan: Plan) -> [[u8]] {
     ] + listing("Sources that no working valve shuts off", unstoppable.sources)
   }
 
-  verdict + common_listings(plan) + if opens_a_valve(plan) { [[]] + warning_lines() } else { [] }
+  verdict + common_listings(plan) + ending_for(plan)
+}
+
+spec fn ending_for(plan: Plan) -> [[u8]] {
+  if opens_a_valve(plan) { [[]] + warning_lines() } else { [] }
 }
 
 spec fn opens_a_valve(plan: Plan) -> Bool {
@@ -123,7 +127,7 @@ pub fn text(plan: Plan) -> Text {
       + section("Sources that no working valve shuts off", unstoppable.sources)
   }
 
-  page = verdict + common_sections(plan)
+  page = verdict + common_sections(plan) + warnings_if_opening(plan)
   proof splits_into_lines(page, lines_for(plan))
   proof lists_every_name(plan)
   page
@@ -135,6 +139,24 @@ fn common_sections(plan: Plan) -> Text {
   section("Pipes in the segment", plan.segment.pipes)
     + section_if_any("Stuck valves in the segment", plan.segment.stuck_valves)
     + section_if_any("Valves on record as closed, now taken as stuck OPEN", plan.overridden)
+}
+
+fn warnings_if_opening(plan: Plan) -> Text {
+  claim is_made_of(result, ending_for(plan))
+
+  :isolated(shutdown) = plan.outcome else return ""
+  if (shutdown.open else []).is_empty() { return "" }
+  paragraph(
+    "Close every valve that's listed to close before you open any.",
+    "If you plan again, close any valve you opened that the new plan doesn't list to open.",
+  )
+}
+
+fn paragraph(first: Str, second: Str) -> Text {
+  proved require not first.has('\n'), not second.has('\n')
+  claim is_made_of(result, [[], first.bytes, second.bytes])
+
+  "\n{first}\n{second}\n"
 }
 
 fn shutdown_sections(shutdown: Shutdown) -> Text {
