@@ -638,3 +638,40 @@ test "a plan that opens no valve has no warnings, and nor has any JSON" with sce
     }
   })
 }
+
+// Asks for north in the village, with this name replaced by these bytes.
+fn run_damaged(name: Str, damaged: [u8]) -> CommandResult {
+  write_file("damaged", village_json.replace("\"{name}\"", concat([`"`, damaged, `"`])))
+  run_command("damaged north")
+}
+
+test "half of a surrogate pair is refused, at its backslash" with scenarios {
+  in_farm = `"customers[3].id": has half of a surrogate pair at line 28`
+  with_village(() => {
+    expect run_damaged("farm", `farm \ud83d`) == refused("{in_farm}, column 18")
+    expect run_damaged("farm", `Mühle \ud83d`) == refused("{in_farm}, column 19")
+    expect run_damaged("reservoir", `\udc04`)
+      == refused(`"sources[0].id": has half of a surrogate pair at line 22, column 13`)
+  })
+}
+
+test "a whole pair is accepted, and so is what only looks like half of one" with scenarios {
+  with_village(() => {
+    for name in [`farm \ud83d\udc04`, `farm \\ud83d`] {
+      expect run_damaged("farm", name) == run_command("village north")
+    }
+  })
+}
+
+test "text that isn't UTF-8 is refused, at the first byte that's amiss" with scenarios {
+  not_utf8 = "must be JSON in UTF-8, but has a byte that isn't part of a whole character at"
+  with_village(() => {
+    expect run_damaged("farm", concat(["caf", [u8(0xe9)]]))
+      == refused("{not_utf8} line 28, column 16")
+    expect run_damaged("farm", concat(["farm ", [u8(0xf0), 0x9f]]))
+      == refused("{not_utf8} line 28, column 18")
+
+    write_file("utf16", concat([[u8(0xff), 0xfe], village_json.flat_map(byte => [byte, 0])]))
+    expect run_command("utf16 north") == refused("{not_utf8} line 1, column 1")
+  })
+}
