@@ -65,5 +65,13 @@ Description is Json
 pub fn Description.from_json(source: [u8]) -> Description fails json.Error {
   claim if succeeds { json.means_strictly(json.unmarked(source), result) }
 
+  // A refusal of what isn't UTF-8 is for the first byte that isn't part of a whole character.
+  claim if fails json.Error(e) and not is_utf8(source) {
+    e.offset is some(at)
+      and at < source.size
+      and is_utf8(source[..at])
+      and not utf8_whole(source, at)
+  }
+
   json.decode_strict<Description>(source)
 }
