@@ -26,7 +26,7 @@
    own line under the right heading.
 9. A description is refused if any pipe's or valve's name is empty, begins or ends with a space, or
    has any other white space, an invisible character, or one that the printed plan would replace.
-   No other name is refused for what it holds, so an untidy billing record never holds up a shutdown.
+   No other name is refused for what it holds, so long as it's text (rule 19).
 10. Every pipe and valve in a printed plan is shown by its exact name, with nothing hidden in it, so
     the name that I copy from the page means that part and no other.
 11. I'm only sent to open a valve if I ask for a back-feed, and only one that's closed, isn't locked,
@@ -48,6 +48,9 @@
     because of my report, wherever they are, and whether or not the leak can be isolated.
 18. A printed plan ends with the two warnings about opening valves exactly when it sends me to open
     one.
+19. A description is refused if it has half of a surrogate pair or isn't UTF-8, wherever that is,
+    even in a customer's name. The refusal says which, and gives the line and column of the half
+    pair's backslash, or of the first byte that isn't part of a whole character.
 
 ## Other rules
 

@@ -167,14 +167,29 @@ The refusal says `its name is empty`, or gives the first character at fault:
 
 Names are never trimmed or corrected, and are matched exactly. The rule has limits:
 
-- It leaves the names of junctions, sources and customers free, since an untidy billing record
-  mustn't hold up a shutdown.
+- It leaves the names of junctions, sources and customers free, so that a stray space in a billing
+  record doesn't hold up a shutdown. They still have to be [text](#damaged-text).
 - Visible characters that look alike, such as O and 0, are accepted. So are both of Unicode's ways
   to write `ü`, several spaces in a row inside a name, and symbols that print as a gap, such as
   U+2800. Two names that differ only in those ways are still easy to mix up.
 
 To give the command a name that begins with a dash, write `--stuck=-V3`, or put `--` before the
 pipe.
+
+### Damaged text
+
+A description has to be text, in UTF-8. If it has half of a surrogate pair, as when an export cuts
+a name partway through an emoji, or bytes in another encoding, such as Latin-1, it's refused and
+there's no plan. That goes for damage anywhere in the file, so **one damaged customer's name holds
+up every shutdown until it's mended.** The refusal says where it is:
+
+    isolate: "customers[3].id": has half of a surrogate pair at line 28, column 18
+    isolate: must be JSON in UTF-8, but has a byte that isn't part of a whole character at line 28, column 16
+
+That's the place of the half pair's backslash, or of the first such byte. Lines and columns start
+at 1, a column is a character, and a byte-order mark doesn't count. Of several faults, only one is
+reported. In the library, `Description.from_json` fails with a `json.Error` that has the same
+message, and whose `offset` is that place in bytes.
 
 ## The library
 
@@ -223,6 +238,8 @@ What it accepts:
   that's mentioned exists, each valve has an end of its pipe to itself, each customer has a
   connection, and each pipe's and valve's name meets [the rule for names](#names). A refusal
   names a part that's at fault, or a name that's used twice.
+- If a file isn't UTF-8, the `offset` of its refusal is the first byte that isn't part of a whole
+  character.
 - Any pipe gets a plan, a stuck report is taken for any valve, and any closed or locked valve can be
   kept closed. Other names are refused.
 - A report of a stuck valve changes only that valve, and takes no pipe out of any segment. Keeping a
@@ -298,6 +315,8 @@ The proofs rely on the claims of Stet's own libraries, such as those for JSON.
   plan without it, and that it refuses a valve that's given to both. These are tested by examples.
 - The reason that a refusal gives, and its wording. For a description, those are compared with a
   slow model on 2,500 random towns with careless additions. The rest are tested by examples.
+- The line and column that a refusal gives for damaged text, and finding half of a surrogate pair.
+  Those are tried at 2,000 random places, and compared with the place of a syntax error there.
 - Which characters are white space or invisible. The code and the claims both ask Stet's libraries,
   so every character in Unicode is tried in a name, against lists of the model's own.
 - That what a reader sees of a name is enough to give it back. That's tried on random untidy names.

@@ -1,6 +1,7 @@
 // A network as an engineer writes it down, with a name for each part. It hasn't been checked yet.
 
 import json { Json }
+import scan
 import ./graph { Steps }
 import ./legibility { is_legible }
 import ./names { Kind, are_distinct }
@@ -73,5 +74,34 @@ pub fn Description.from_json(source: [u8]) -> Description fails json.Error {
       and not utf8_whole(source, at)
   }
 
-  json.decode_strict<Description>(source)
+  json.decode_strict<Description>(source) catch e { fail point_to_damage(source, e) }
+}
+
+// The JSON reader's message doesn't say where text is damaged, so this adds the line and column.
+// Any other refusal is left as it is.
+fn point_to_damage(source: [u8], take refusal: json.Error) -> json.Error {
+  if source.find_invalid_utf8() is some(at) {
+    place = place_after(source[..at])
+    return json.Error {
+      path: "",
+      reason: "must be JSON in UTF-8, but has a byte that isn't part of a whole character at {place}",
+      cause: :not_json,
+      offset: at,
+    }
+  }
+
+  // Unless the syntax is at fault, the reader only stops at a backslash for half of a pair.
+  if refusal.cause is :invalid and refusal.offset is some(at) and source.get(at) == '\\' {
+    reason: LogLine = "has half of a surrogate pair at {place_after(source[..at])}"
+    return json.Error { path: refusal.path, reason, offset: at }.with_logged_path("{refusal.path}")
+  }
+
+  refusal
+}
+
+// As for a syntax error, a column is a character, and a byte-order mark doesn't count.
+fn place_after(before: [u8]) -> LogLine {
+  text = (before.utf8() else panic("what comes before the damage is text")).trim_prefix("\u{feff}")
+  position = scan.position(text, text.size)
+  "line {position.line}, column {position.column}"
 }

@@ -65,7 +65,7 @@ fn cut_village(edit rng: random.Rng) -> (Text, Text) {
 }
 
 // The place that follows this text.
-fn place_after(text: Str) -> Text {
+fn end_of(text: Str) -> Text {
   lines = text.split('\n').list()
   "line {lines.size}, column {lines[lines.size - 1].char_count() + 1}"
 }
@@ -87,7 +87,7 @@ test "a refusal points to the damage, in any string and after any text" {
   for _ in 0..2000 {
     (before, after) = cut_village(edit rng)
     mark = one_of(edit rng, ["", "\u{feff}"])
-    place = " at {place_after(before)}"
+    place = " at {end_of(before)}"
     for (damage, words) in [
       (one_of(edit rng, half_pairs).into_bytes(), "surrogate pair"),
       (bad_bytes[rng.below(bad_bytes.size)], "UTF-8"),
@@ -110,9 +110,16 @@ test "a stray byte is found wherever it is, in a string or not" {
   text = village_json.utf8_lossy()
   for at in 0..=text.size {
     expect "{refusal_of(concat([text[..at], [u8(0xe9)], text[at..]]))}".ends_with(
-      "whole character at {place_after(text[..at])}"
+      "whole character at {end_of(text[..at])}"
     )
   }
+}
+
+test "half a pair in a field's name is refused with its place" {
+  expect "{refusal_of(village_json.replace("sources", `sou\ud83d`))}"
+    == "has half of a surrogate pair at line 21, column 7"
+  expect "{refusal_of(village_json.replace("state", `st\ud83d`))}"
+    == `"valves[7]": has half of a surrogate pair at line 19, column 55`
 }
 
 test "a backslash that's out of place is still just a syntax error" {

@@ -51,3 +51,14 @@ section 'Pipes in the segment' > listed
 seq -f 'P%.0f' 1 $pipes | cmp - listed
 section 'Stuck valves in the segment' > listed
 seq -f 'V%.0f' 2 $pipes | cmp - listed
+
+# Damage to the last customer's name is refused with its place, and no plan.
+line=$(grep -n "\"C$pipes\"" city.json | cut -d: -f1)
+for damage in '\\ud83d' "$(printf '\351')"; do
+  LC_ALL=C sed "s/\"C$pipes\"/\"C$damage\"/" city.json > damaged.json
+  code=0
+  "$PROGRAM" damaged.json P10 > plan 2> refusal || code=$?
+  test $code = 2
+  test ! -s plan
+  grep -q "at line $line, column 10\$" refusal
+done
