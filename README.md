@@ -52,8 +52,46 @@ In the JSON, that's `overridden`, beside `leak`. Both forms leave it out when it
 
 ### Planning again
 
-When you plan again in the middle of a job, leave the network as it was when the job began, so that
-the list still has the customers who've been cut off so far.
+When you plan again for the same leak, describe that job's own valves as they were when it began, so
+that the list still has the customers who've been cut off so far.
+
+### Two jobs at once
+
+A plan is for one leak, and knows nothing of any other. So **before you plan a second job, describe
+the first job's valves as they now stand:** `closed` if the crew closed them, `open` if it opened
+them, and `stuck_open` if it found them stuck open.
+
+On [the hill](examples/hill.json), a crew closes V8 for a leak in `track`. If the description still
+has V8 open, `south --backfeed` says to open T1, which floods the first crew's trench. So change
+V8's state in a copy, during.json:
+
+    {"id": "V8", "pipe": "track", "junction": "E", "state": "closed"},
+
+The plan then knows that `track` is dry, and takes no water there:
+
+    $ out/isolate during.json south --backfeed
+    The leak in pipe south can be isolated.
+
+    Valves to close (3):
+      V3
+      V6
+      V7
+
+    Valves to open: none
+
+    Customers who lose supply (1):
+      school
+
+    Customers kept in supply by back-feed: none
+
+    Customers who already had no supply (1):
+      farm
+
+    Pipes in the segment (1):
+      south
+
+The second plan counts on those valves staying as you described them. So plan it again before the
+first crew turns any of them back.
 
 ### Back-feeds
 

@@ -675,3 +675,12 @@ test "text that isn't UTF-8 is refused, at the first byte that's amiss" with sce
     expect run_command("utf16 north") == refused("{not_utf8} line 1, column 1")
   })
 }
+
+test "a second job keeps the first trench dry once its valves are described" with scenarios {
+  v8_closed = [(`"state": "open"`, `"state": "closed"`)]
+  with_village(() => {
+    expect backfeed("track") == "close V8, lose farm"
+    expect backfeed("south") == "close V3 V6 V7, open T1, lose school, back-feed farm"
+    expect backfeed("south", v8_closed) == "close V3 V6 V7, lose school, dry farm"
+  })
+}
