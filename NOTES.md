@@ -2,13 +2,7 @@
 
 ## Open questions about the spec
 
-- **What should `--skip-dead-ends` do together with `--backfeed`?** The ticket doesn't say. On the
-  hill, `lane --skip-dead-ends` leaves V8 open, but a back-feed opens T1 behind it, and the tower
-  would then feed the leak. So for now, whatever the plan back-feeds isn't a dead end, and with both
-  options V8 is closed. That keeps rules 1 and 6, but asking for a back-feed can now move a valve
-  back to the list to close, so rule 13 speaks of the two lists together. The other way is to close
-  V8 even when no back-feed is asked for. That would count a closed valve as a feed, which SPEC.md
-  doesn't, and send crews to valves with no water behind them.
+None.
 
 ## Rules that must always hold
 
