@@ -197,9 +197,7 @@ pub proof fn dead_ends_stay_dry(
   }
 
   // So no open link leads out of the places that were fed, and they have every source.
-  prove every source in layout.sources { layout.is_fed(source, edge, fewer) } by {
-    graph.start_has_route(links, before, layout.sources, source)
-  }
+  prove every source in layout.sources { layout.is_fed(source, edge, fewer) }
 
   graph.routes_stay_inside(
     links,

@@ -38,6 +38,7 @@ proof fn Network.open_ends_agree(
       or (@description.pipes[at].to == junction and is_open[2 * at + 1]))
 
   if @description.pipes[at].ends_at(junction) {
+    // The shut valves cover the pipe's ends by name just if they're on its links there.
     covered_ends(
       @description,
       @layout.joints,
