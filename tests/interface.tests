@@ -63,6 +63,37 @@ test "a valve that's kept closed is overridden in every plan once it's reported 
   for leak in ["lane", "trunk", "lane"] { expect network.plan(leak).overridden == ["T1"] }
 }
 
+test "a report about a copy of a network leaves the original as it was" {
+  var original = Network(Description.from_json(hill_json))
+  original.keep_closed("T1")
+  var told = copy original
+  told.report_stuck("T1")
+
+  segment = Segment { pipes: ["lane"], junctions: ["E"], stuck_valves: [] }
+  shutdown = Shutdown {
+    close: ["V7", "V8"],
+    leave_open: some([]),
+    open: some([]),
+    losing_supply: [],
+    back_fed: some([]),
+    already_dry: [],
+  }
+
+  expect told.plan("lane", backfeed: true, skip_dead_ends: true)
+    == Plan { leak: "lane", overridden: ["T1"], segment, outcome: :isolated(shutdown) }
+  expect original.plan("lane", backfeed: true, skip_dead_ends: true) == Plan {
+    leak: "lane",
+    overridden: [],
+    segment,
+    outcome: :isolated(Shutdown {
+      ..shutdown,
+      close: ["V7"],
+      leave_open: some(["V8"]),
+      losing_supply: ["farm"],
+    }),
+  }
+}
+
 test "a caller can skip dead ends in one plan, and not in the next" {
   var description = farm()
   description.valves.push(Valve { id: "V2", pipe: "main", junction: "B" })

@@ -119,6 +119,102 @@ test "either outcome can be printed as JSON" with scenarios {
   expect run_on(village, "trunk --json") == CommandResult { exit_code: 1, stdout: "{impossible}\n" }
 }
 
+test "one page has every list that a shutdown can have" with scenarios {
+  network = edited(with_v3_closed(hill), [
+    (`"F", "G"]`, `"F", "G", "X", "Y"]`),
+    (`"to": "G"}`, `"to": "G"}, {"id": "spur", "from": "E", "to": "X"}`),
+    (`"to": "X"}`, `"to": "X"}, {"id": "old", "from": "X", "to": "Y"}`),
+    (`"F", "state": "closed"}`, `"F", "state": "closed"}, {"id": "V9", "pipe": "spur"}`),
+    (`"pipe": "spur"}`, `"pipe": "spur", "junction": "E"}, {"id": "V10", "pipe": "old"}`),
+    (`"pipe": "old"}`, `"pipe": "old", "junction": "X", "state": "closed"}`),
+    (`["F"]}`, `["F"]}, {"id": "inn", "pipes": ["spur"]}, {"id": "mill", "pipes": ["old"]}`),
+  ])
+
+  stdout = """
+    The leak in pipe lane can be isolated.
+
+    Valves to close (3):
+      V2
+      V6
+      V8
+
+    Valves to open (1):
+      T1
+
+    Customers who lose supply (3):
+      bakery
+      school
+      inn
+
+    Customers kept in supply by back-feed (1):
+      farm
+
+    Customers who already had no supply (1):
+      mill
+
+    Valves that may be left open (1):
+      V9
+
+    Pipes in the segment (3):
+      north
+      south
+      lane
+
+    Stuck valves in the segment (2):
+      V3
+      V7
+
+    Valves on record as closed, now taken as stuck OPEN (1):
+      V3
+
+    Close every valve that's listed to close before you open any.
+    If you plan again, close any valve you opened that the new plan doesn't list to open.
+
+    """
+  expect run_on(network, "lane --stuck V3 --stuck V7 --backfeed --skip-dead-ends")
+    == CommandResult { stdout }
+}
+
+test "a name that begins with a dash can be given" with scenarios {
+  stdout = """
+    The leak in pipe -north can be isolated.
+
+    Valves to close (3):
+      V2
+      V6
+      V7
+
+    Customers who lose supply (3):
+      bakery
+      school
+      farm
+
+    Pipes in the segment (2):
+      -north
+      south
+
+    Stuck valves in the segment (1):
+      -V3
+
+    """
+  network = renamed(renamed(village, "V3", "-V3"), "north", "-north")
+  expect run_on(network, "--stuck=-V3 -- -north") == CommandResult { stdout }
+}
+
+test "a byte-order mark and CR LF make no difference" with scenarios {
+  network = concat(["\u{feff}", replaced(village, "\n", "\r\n")])
+  for arguments in ["north", "north --json"] {
+    expect run_on(network, arguments) == CommandResult { stdout: run_on(village, arguments).stdout }
+  }
+}
+
+test "a line break in a customer's name is replaced in print, and kept in the JSON" with scenarios {
+  network = renamed(village, "bakery", `old\nbakery`)
+  expect run_on(network, "north").stdout
+    .contains("\n\nCustomers who lose supply (1):\n  old\u{fffd}bakery\n\n")
+  expect run_on(network, "north --json").stdout.contains(`"losing_supply":["old\nbakery"]`)
+}
+
 test "a plan that can't be printed exits with 3" with scenarios {
   scenarios.run(main, autostart: false, files: [("network", village)], () => {
     process = start_command("network north")

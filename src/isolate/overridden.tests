@@ -96,3 +96,36 @@ test "a report that overrides no record of closed adds no list" with scenarios {
     }
   }
 }
+
+test "a leak that can't be isolated has no warnings, and no lists for the options" with scenarios {
+  stdout = """
+    The leak in pipe lane CANNOT be isolated.
+
+    Sources that no working valve shuts off (2):
+      reservoir
+      tower
+
+    Pipes in the segment (6):
+      trunk
+      north
+      south
+      lane
+      track
+      link
+
+    Stuck valves in the segment (6):
+      V1
+      V2
+      V3
+      V7
+      V8
+      T1
+
+    Valves on record as closed, now taken as stuck OPEN (1):
+      T1
+
+    """
+  stuck = "--stuck V1 --stuck V2 --stuck V3 --stuck V7 --stuck V8 --stuck T1"
+  expect run_on(hill, "lane --backfeed --skip-dead-ends {stuck}")
+    == CommandResult { exit_code: 1, stdout }
+}

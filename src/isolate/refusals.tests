@@ -19,6 +19,20 @@ test "bad input exits with 2, and prints no plan" with scenarios {
     == refused(`"valves[7]": line 19: the name at column 52 isn't allowed here`)
 }
 
+test "a file that's empty, or has a repeated or null field, is refused" with scenarios {
+  expect run_on("", "north") == refused("must be JSON, but is empty")
+  twice = replaced(village, `"state": "open"`, `"state": "open", "state": "closed"`)
+  expect run_on(twice, "north") == refused(`"valves[7].state": appears twice`)
+  null = replaced(village, `"state": "open"`, `"state": null`)
+  expect run_on(null, "north") == refused(`"valves[7].state": is null`)
+}
+
+test "of several bad names, --stuck comes first, then --keep-closed, then the leak" with scenarios {
+  expect run_on(hill, "nroth --keep-closed V2 --stuck V9") == refused(`there's no valve named "V9"`)
+  expect run_on(hill, "nroth --keep-closed V2") == refused(`valve "V2": it isn't closed`)
+  expect run_on(hill, "nroth --keep-closed T1") == refused(`there's no pipe named "nroth"`)
+}
+
 test "--keep-closed is checked, and by itself changes nothing" with scenarios {
   expect run_on(hill, "lane --keep-closed T1 --keep-closed T1") == run_on(hill, "lane")
   expect run_on(hill, "lane --keep-closed V2") == refused(`valve "V2": it isn't closed`)
