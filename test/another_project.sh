@@ -1,11 +1,7 @@
 #!/bin/sh
 # Adds the library to a new project, as a utility's engineer would, and plans a shutdown from there.
-set -eu
-
 library=$(cd "$(dirname "$0")/.." && pwd)
-work=$(mktemp -d)
-trap 'rm -rf "$work"' EXIT
-cd "$work"
+. "$(dirname "$0")/common.sh"
 
 stet new . tool empty
 stet add "$library" water/valve_isolation

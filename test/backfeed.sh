@@ -1,10 +1,7 @@
 #!/bin/sh
 # Runs the built program on back-feeds that open 100,000 valves, side by side and then in a row.
-set -eu
-
-work=$(mktemp -d)
-trap 'rm -rf "$work"' EXIT
-cd "$work"
+# It also reports 20,000 of those closed valves stuck, and checks that they're listed as overridden.
+. "$(dirname "$0")/common.sh"
 
 ties=100000
 
@@ -33,12 +30,6 @@ network() {
     if (!in_a_row) for (i = 1; i < n; i++) printf "{\"id\":\"C%d\",\"pipes\":[\"P%d\"]},\n", i, i
     printf "{\"id\":\"C%d\",\"pipes\":[\"P%d\"]}]}\n", n, n
   }'
-}
-
-# Checks that a section of the plan lists just these names: a letter, and each number in a range.
-lists() {
-  sed -n "/^$1/,/^\$/s/^  //p" plan > listed
-  seq -f "$2%.0f" "$3" "$4" | cmp - listed
 }
 
 # Each plan takes under a second. A search that started again for each valve would take minutes.

@@ -1,11 +1,8 @@
 #!/bin/sh
 # Runs the built program on a city: one main of 200,000 pipes with a valve and a customer on each,
-# and a second reservoir behind a closed valve at the far end.
-set -eu
-
-work=$(mktemp -d)
-trap 'rm -rf "$work"' EXIT
-cd "$work"
+# and a second reservoir behind a closed valve at the far end. It checks small and large segments, a
+# leak that can't be isolated, and that damaged text near the end of the file is refused by its place.
+. "$(dirname "$0")/common.sh"
 
 pipes=200000
 awk -v n=$pipes 'BEGIN {
@@ -23,34 +20,28 @@ awk -v n=$pipes 'BEGIN {
   print "]}"
 }' > city.json
 
-# Prints the lines of one of the plan's sections.
-section() { sed -n "/^$1/,/^\$/s/^  //p" plan; }
-
 # Everyone from the leak to the far end loses supply.
 "$PROGRAM" city.json P10 > plan
-test "$(section 'Valves to close' | paste -sd ' ' -)" = 'V10 V11'
-section 'Customers who lose supply' > listed
-seq -f 'C%.0f' 10 $pipes | cmp - listed
+lists 'Valves to close' V 10 11
+lists 'Customers who lose supply' C 10 $pipes
 
 # With the tie open, the second reservoir feeds everyone beyond the segment.
 "$PROGRAM" city.json P10 --stuck tie --stuck V11 > plan
-test "$(section 'Valves to close' | paste -sd ' ' -)" = 'V10 V12'
-test "$(section 'Customers who lose supply' | paste -sd ' ' -)" = 'C10 C11'
+test "$(names_under 'Valves to close' | paste -sd ' ' -)" = 'V10 V12'
+lists 'Customers who lose supply' C 10 11
 
 # Nothing else lies between the first pipe and its reservoir.
 code=0
 "$PROGRAM" city.json P1 --stuck V1 > plan || code=$?
 test $code = 1
-test "$(section 'Sources')" = east
+test "$(names_under 'Sources')" = east
 
 # With every valve but the first stuck, the segment is the whole main, and the plan shows all of it.
 sed '/"V1"/!s/\("id":"V[0-9]*"\)/\1,"state":"stuck_open"/' city.json > stuck.json
 "$PROGRAM" stuck.json P10 > plan
-test "$(section 'Valves to close')" = V1
-section 'Pipes in the segment' > listed
-seq -f 'P%.0f' 1 $pipes | cmp - listed
-section 'Stuck valves in the segment' > listed
-seq -f 'V%.0f' 2 $pipes | cmp - listed
+test "$(names_under 'Valves to close')" = V1
+lists 'Pipes in the segment' P 1 $pipes
+lists 'Stuck valves in the segment' V 2 $pipes
 
 # Damage to the last customer's name is refused with its place, and no plan.
 line=$(grep -n "\"C$pipes\"" city.json | cut -d: -f1)

@@ -1,10 +1,6 @@
 #!/bin/sh
 # Runs the built program on a plan with 100,000 valves to skip.
-set -eu
-
-work=$(mktemp -d)
-trap 'rm -rf "$work"' EXIT
-cd "$work"
+. "$(dirname "$0")/common.sh"
 
 spurs=100000
 
@@ -25,12 +21,6 @@ network() {
       printf "%s{\"id\":\"C%d\",\"pipes\":[\"P%d\"]}\n", (i > 1 ? "," : ""), i, i
     print "]}"
   }'
-}
-
-# Checks that a section of the plan lists just these names: a letter, and each number in a range.
-lists() {
-  sed -n "/^$1/,/^\$/s/^  //p" plan > listed
-  seq -f "$2%.0f" "$3" "$4" | cmp - listed
 }
 
 # Each plan takes under a second. A search that started again for each valve would take minutes.
