@@ -93,6 +93,9 @@ fn point_to_damage(source: [u8], take refusal: json.Error) -> json.Error {
   // Unless the syntax is at fault, the reader only stops at a backslash for half of a pair.
   if refusal.cause is :invalid and refusal.offset is some(at) and source.get(at) == '\\' {
     reason: LogLine = "has half of a surrogate pair at {place_after(source[..at])}"
+
+    // An error's message shows its logged path, which is just "*" unless it's given. The path only
+    // has field names and positions, and says which part's name is damaged.
     return json.Error { path: refusal.path, reason, offset: at }.with_logged_path("{refusal.path}")
   }
 

@@ -21,20 +21,21 @@ pub data Layout {
 
 pub data Isolation {
   segment: List<Size>,  // places
-  outcome: Outcome,
+  verdict: Verdict,
 }
 
-pub type Outcome =
-  | isolated(Shutdown)
+pub type Verdict =
+  | isolated(Cutoff)
   | impossible(sources: List<Size>)  // These sources can't be shut off from the leak.
 
-pub data Shutdown {
+// What it comes to if the segment's whole edge is closed, and no valve is opened.
+pub data Cutoff {
   close: List<Size>,          // links
   losing_supply: List<Size>,  // customers
   already_dry: List<Size>,    // customers who had no supply to lose
 }
 
-// What a shutdown comes to once some closed valves are opened.
+// What a cutoff comes to once some closed valves are opened.
 pub data Backfeed {
   open: List<Size>,           // links
   losing_supply: List<Size>,  // customers
@@ -42,7 +43,7 @@ pub data Backfeed {
 }
 
 // The valves on the segment's edge, sorted by whether there's water behind them.
-pub data Edge {
+pub data ValveSplit {
   close: List<Size>,       // links
   leave_open: List<Size>,  // links with only a dead end behind them
 }
@@ -98,13 +99,13 @@ pub spec fn Layout.loses_supply(self, customer: Int, close: [Size], open: [Size]
 }
 
 // What a back-feed relies on, of all that `isolate` claims.
-pub spec fn Layout.is_shutdown_for(self, leak: Size, shutdown: Shutdown) -> Bool {
-  lists(shutdown.close, @joints.size, link => @is_edge_valve(leak, link))
-    and not @is_fed(leak, shutdown.close, [])
-    and lists(shutdown.losing_supply, @customers.size, i => @loses_supply(i, shutdown.close, []))
+pub spec fn Layout.is_cutoff_for(self, leak: Size, cutoff: Cutoff) -> Bool {
+  lists(cutoff.close, @joints.size, link => @is_edge_valve(leak, link))
+    and not @is_fed(leak, cutoff.close, [])
+    and lists(cutoff.losing_supply, @customers.size, i => @loses_supply(i, cutoff.close, []))
 }
 
-// The back-feed keeps every rule, for a shutdown that closes these valves.
+// The back-feed keeps every rule, for a cutoff that closes these valves.
 pub spec fn Layout.is_backfeed_for(self, leak: Size, close: [Size], backfeed: Backfeed) -> Bool {
   open = backfeed.open
   lists(open, @joints.size, link => @joints[link] is :closed and open.has(link))
@@ -147,7 +148,7 @@ pub spec fn Layout.has_water_at(self, link: Int, close: [Size], open: [Size]) ->
 }
 
 // The valves to close are those of the edge that hold back water, and the rest may be left open.
-pub spec fn Layout.is_split_of(self, edge: [Size], open: [Size], split: Edge) -> Bool {
+pub spec fn Layout.is_split_of(self, edge: [Size], open: [Size], split: ValveSplit) -> Bool {
   lists(split.close, @joints.size, link => edge.has(link) and @has_water_at(link, edge, open))
     and lists(
       split.leave_open,
@@ -163,39 +164,39 @@ pub fn Layout.isolate(self, leak: Size) -> Isolation {
   claim lists(result.segment, @graph.place_count, place => @is_in_segment(leak, place))
 
   // The valves to close are the working ones on its edge, and they leave no route to the leak.
-  claim if result.outcome is :isolated(shutdown) {
-    lists(shutdown.close, @joints.size, link => @is_edge_valve(leak, link))
+  claim if result.verdict is :isolated(cutoff) {
+    lists(cutoff.close, @joints.size, link => @is_edge_valve(leak, link))
   }
 
-  claim if result.outcome is :isolated(shutdown) { not @is_fed(leak, shutdown.close, []) }
+  claim if result.verdict is :isolated(cutoff) { not @is_fed(leak, cutoff.close, []) }
 
   // The list has everyone who had supply and then has none, and nobody else.
-  claim if result.outcome is :isolated(shutdown) {
+  claim if result.verdict is :isolated(cutoff) {
     lists(
-      shutdown.losing_supply,
+      cutoff.losing_supply,
       @customers.size,
-      customer => @has_supply(customer, [], []) and not @has_supply(customer, shutdown.close, []),
+      customer => @has_supply(customer, [], []) and not @has_supply(customer, cutoff.close, []),
     )
   }
 
-  claim if result.outcome is :isolated(shutdown) {
-    lists(shutdown.already_dry, @customers.size, customer => not @has_supply(customer, [], []))
+  claim if result.verdict is :isolated(cutoff) {
+    lists(cutoff.already_dry, @customers.size, customer => not @has_supply(customer, [], []))
   }
 
   // No other way of stopping the leak would have spared anyone on that list.
-  claim if result.outcome is :isolated(shutdown) {
+  claim if result.verdict is :isolated(cutoff) {
     every other: List<Size> {
       @is_fed(leak, other, [])
-        or every customer in shutdown.losing_supply { not @has_supply(customer, other, []) }
+        or every customer in cutoff.losing_supply { not @has_supply(customer, other, []) }
     }
   }
 
   // It only gives up if no choice of valves would do, and it names the sources that are to blame.
-  claim if result.outcome is :impossible(_) {
+  claim if result.verdict is :impossible(_) {
     every close: List<Size> { @is_fed(leak, close, []) }
   }
 
-  claim if result.outcome is :impossible(sources) {
+  claim if result.verdict is :impossible(sources) {
     lists(sources, @sources.size, source => @is_in_segment(leak, @sources[source]))
   }
 
@@ -210,7 +211,7 @@ pub fn Layout.isolate(self, leak: Size) -> Isolation {
       source_in_segment_feeds_leak(self, leak, @sources[source], close)
     }
 
-    return Isolation { segment, outcome: :impossible(sources) }
+    return Isolation { segment, verdict: :impossible(sources) }
   }
 
   close = numbers_where(@joints.size, link => {
@@ -239,20 +240,20 @@ pub fn Layout.isolate(self, leak: Size) -> Isolation {
 
   had_supply = @supplied_through(@links_left_open([]))
   keeps_supply = @supplied_through(@links_left_open(close))
-  shutdown = Shutdown {
+  cutoff = Cutoff {
     close,
     losing_supply: numbers_where(@customers.size, i => had_supply[i] and not keeps_supply[i]),
     already_dry: numbers_where(@customers.size, i => not had_supply[i]),
   }
 
-  Isolation { segment, outcome: :isolated(shutdown) }
+  Isolation { segment, verdict: :isolated(cutoff) }
 }
 
-// Finds the closed valves to open, given the shutdown that `isolate` found for this leak.
-pub fn Layout.find_backfeed(self, leak: Size, shutdown: Shutdown) -> Backfeed {
+// Finds the closed valves to open, given the cutoff that `isolate` found for this leak.
+pub fn Layout.find_backfeed(self, leak: Size, cutoff: Cutoff) -> Backfeed {
   require leak < @graph.place_count
-  proved require @is_shutdown_for(leak, shutdown)
-  claim @is_backfeed_for(leak, shutdown.close, result)
+  proved require @is_cutoff_for(leak, cutoff)
+  claim @is_backfeed_for(leak, cutoff.close, result)
   claim terminates
 
   // Water may go wherever it went before, apart from the segment.
@@ -267,37 +268,37 @@ pub fn Layout.find_backfeed(self, leak: Size, shutdown: Shutdown) -> Backfeed {
       and not in_segment[ends.b]
   })
 
-  is_open = ties.open_needed(@graph, @links_left_open(shutdown.close), is_tie, @sources, @customers)
+  is_open = ties.open_needed(@graph, @links_left_open(cutoff.close), is_tie, @sources, @customers)
   open = numbers_where(@joints.size, link => @joints[link] is :closed and is_open[link])
   has_supply = @supplied_through(is_open)
 
-  prove is_open == @open_after(shutdown.close, open)
+  prove is_open == @open_after(cutoff.close, open)
   prove are_ties(self, leak, is_tie)
-  proof ties_are_safe(self, leak, shutdown.close, open, was_wet, in_segment)
-  proof ties_spare_the_most(self, leak, shutdown.close, open, is_tie)
-  prove every link in open { @is_needed(link, shutdown.close, open) } by {
+  proof ties_are_safe(self, leak, cutoff.close, open, was_wet, in_segment)
+  proof ties_spare_the_most(self, leak, cutoff.close, open, is_tie)
+  prove every link in open { @is_needed(link, cutoff.close, open) } by {
     prove is_open.with_item_at(link, false)
-      == @open_after(shutdown.close, open.filter(other => other != link))
+      == @open_after(cutoff.close, open.filter(other => other != link))
   }
 
-  proof graph.routes_survive(@graph.links, @open_after(shutdown.close, []), is_open, @sources)
-  proof filter_lists(shutdown.losing_supply, @customers.size, i => has_supply.get(i) == false)
-  proof filter_lists(shutdown.losing_supply, @customers.size, i => has_supply.get(i) == true)
+  proof graph.routes_survive(@graph.links, @open_after(cutoff.close, []), is_open, @sources)
+  proof filter_lists(cutoff.losing_supply, @customers.size, i => has_supply.get(i) == false)
+  proof filter_lists(cutoff.losing_supply, @customers.size, i => has_supply.get(i) == true)
   prove every customer in 0..@customers.size {
-    has_supply[customer] == @has_supply(customer, shutdown.close, open)
-      and if @has_supply(customer, shutdown.close, []) { has_supply[customer] }
+    has_supply[customer] == @has_supply(customer, cutoff.close, open)
+      and if @has_supply(customer, cutoff.close, []) { has_supply[customer] }
   }
 
   Backfeed {
     open,
-    losing_supply: shutdown.losing_supply.filter(customer => not has_supply[customer]),
-    back_fed: shutdown.losing_supply.filter(customer => has_supply[customer]),
+    losing_supply: cutoff.losing_supply.filter(customer => not has_supply[customer]),
+    back_fed: cutoff.losing_supply.filter(customer => has_supply[customer]),
   }
 }
 
-// Finds which of a shutdown's valves have only a dead end behind them. Whatever is fed through the
+// Finds which of a cutoff's valves have only a dead end behind them. Whatever is fed through the
 // opened valves isn't one, since that water would go on to the leak.
-pub fn Layout.find_dead_ends(self, edge: [Size], open: [Size]) -> Edge {
+pub fn Layout.find_dead_ends(self, edge: [Size], open: [Size]) -> ValveSplit {
   proved require lists(edge, @joints.size, link => @joints[link] is :working and edge.has(link))
   proved require every link in open { link < @joints.size and @joints[link] is :closed }
   claim @is_split_of(edge, open, result)
@@ -314,7 +315,7 @@ pub fn Layout.find_dead_ends(self, edge: [Size], open: [Size]) -> Edge {
   prove every link in 0..@joints.size { holds_water[link] == @has_water_at(link, edge, open) }
   proof filter_lists(edge, @joints.size, link => holds_water.get(link) == true)
   proof filter_lists(edge, @joints.size, link => holds_water.get(link) == false)
-  Edge {
+  ValveSplit {
     close: edge.filter(link => holds_water[link]),
     leave_open: edge.filter(link => not holds_water[link]),
   }

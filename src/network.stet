@@ -2,7 +2,7 @@
 
 import ./description { Customer, Description, Part, Valve, ValveState, covers }
 import ./graph { Graph, Link }
-import ./isolation { Backfeed, Edge, Joint, Layout, lists }
+import ./isolation { Backfeed, ValveSplit, Joint, Layout, lists }
 import ./legibility { first_hidden_char, is_legible }
 import ./names { DuplicateName, Kind, Names, UnknownName, is_repeated }
 import ./plan { Plan, Segment, Shutdown, Unstoppable }
@@ -365,7 +365,7 @@ pub fn Network.plan(self, leak: Str, backfeed: Bool = false, skip_dead_ends: Boo
     leak,
     overridden: @name_overridden(),
     segment: @name_segment(leak, found.segment),
-    outcome: match found.outcome {
+    outcome: match found.verdict {
       :isolated(shutdown) => {
         proof ascending_pairs(shutdown.close)
         valves = @valves_on(shutdown.close)
@@ -446,11 +446,11 @@ fn Network.add_backfeed(
   self,
   place: Size,
   _leak: Str,
-  plain: isolation.Shutdown,
+  plain: isolation.Cutoff,
   edit named: Shutdown,
 ) -> List<Size> {
   proved require is_pipe_at(@description, place, _leak), @are_same_valves(plain.close, named.close)
-  proved require @layout.is_shutdown_for(place, plain)
+  proved require @layout.is_cutoff_for(place, plain)
   proved require named.already_dry
     == @description.customers_where(customer => not @description.has_supply(customer, [], []))
   claim named.close == old named.close and named.already_dry == old named.already_dry

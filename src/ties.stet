@@ -4,7 +4,10 @@
 // Open links join the places into zones. The search gives each dry zone one tie to feed it, working
 // outward from the sources, and then keeps just the feeds that some customer can't do without.
 
-import ./graph { Graph, Link, are_newly_wet, dry_count, has_route, is_sealed }
+import ./graph {
+  Graph, Link, are_newly_wet, dry_count, has_route, is_sealed, joined_places_agree, route_extends,
+  routes_stay_inside, routes_survive, start_has_route,
+}
 
 part proofs/ties
 
@@ -45,15 +48,15 @@ pub spec fn with_every_tie(is_open: [Bool], is_tie: [Bool]) -> [Bool] {
 // Returns a flag for each link, which is set if it was open or has to be opened. Each customer is
 // given as the places where they're connected.
 pub fn open_needed(
-  network: Graph,
+  graph: Graph,
   is_open: [Bool],
   is_tie: [Bool],
   sources: [Size],
   customers: [List<Size>],
 ) -> List<Bool> {
-  require is_open.size == network.links.size, is_tie.size == network.links.size
-  require sources.all(place => place < network.place_count)
-  require customers.all(places => places.all(place => place < network.place_count))
+  require is_open.size == graph.links.size, is_tie.size == graph.links.size
+  require sources.all(place => place < graph.place_count)
+  require customers.all(places => places.all(place => place < graph.place_count))
 
   // It shuts nothing, and only opens a tie that a customer can't do without.
   claim result.size == is_open.size and every link in 0..is_open.size {
@@ -62,20 +65,20 @@ pub fn open_needed(
 
   claim every link in 0..is_open.size {
     if result[link] and not is_open[link] {
-      cuts_off_someone(network.links, result, sources, customers, link)
+      cuts_off_someone(graph.links, result, sources, customers, link)
     }
   }
 
   // Opening every tie would serve nobody more.
   claim every places in customers {
-    if is_served(network.links, with_every_tie(is_open, is_tie), sources, places) {
-      is_served(network.links, result, sources, places)
+    if is_served(graph.links, with_every_tie(is_open, is_tie), sources, places) {
+      is_served(graph.links, result, sources, places)
     }
   }
 
   claim terminates
 
-  zones = find_zones(network, is_open, is_tie, sources)
+  zones = find_zones(graph, is_open, is_tie, sources)
   choices = customers.map(places => zones.choices_for(places))
   is_needed = needed_feeds(zones.feeds, choices)
   var now_open = copy is_open
@@ -87,59 +90,53 @@ pub fn open_needed(
 
   prove every number, feed in zones.feeds {
     if is_needed[number] {
-      cuts_off_someone(network.links, now_open, sources, customers, feed.tie)
+      cuts_off_someone(graph.links, now_open, sources, customers, feed.tie)
     }
   } by {
     zones.feed_is_needed(
-      network, is_open, is_tie, sources, customers, choices, is_needed, now_open, number,
+      graph, is_open, is_tie, sources, customers, choices, is_needed, now_open, number,
     )
   }
 
-  prove every place in 0..network.place_count {
-    if zones.is_kept(is_needed, place) { has_route(network.links, now_open, sources, place) }
+  prove every place in 0..graph.place_count {
+    if zones.is_kept(is_needed, place) { has_route(graph.links, now_open, sources, place) }
   } by {
-    zones.kept_place_is_fed(network, is_open, is_tie, sources, is_needed, now_open, place)
+    zones.kept_place_is_fed(graph, is_open, is_tie, sources, is_needed, now_open, place)
   }
 
-  proof graph.routes_stay_inside(
-    network.links,
-    with_every_tie(is_open, is_tie),
-    sources,
-    zones.is_wet,
-  )
+  proof routes_stay_inside(graph.links, with_every_tie(is_open, is_tie), sources, zones.is_wet)
   now_open
 }
 
 // The search is breadth first, so each zone is fed through as few ties in a row as it can be.
-fn find_zones(network: Graph, is_open: [Bool], is_tie: [Bool], sources: [Size]) -> Zones {
-  proved require is_open.size == network.links.size, is_tie.size == network.links.size
-  proved require every place in sources { place < network.place_count }
-  claim result.are_sound(network, is_open, is_tie, sources)
-  claim is_sealed(network.links, is_tie, result.is_wet)
+fn find_zones(graph: Graph, is_open: [Bool], is_tie: [Bool], sources: [Size]) -> Zones {
+  proved require is_open.size == graph.links.size, is_tie.size == graph.links.size
+  proved require every place in sources { place < graph.place_count }
+  claim result.are_sound(graph, is_open, is_tie, sources)
+  claim is_sealed(graph.links, is_tie, result.is_wet)
 
   var zones = Zones {
     feeds: [],
-    is_wet: List.filled(network.place_count, false),
-    feed_of: List<Size?>.filled(network.place_count, none),
+    is_wet: List.filled(graph.place_count, false),
+    feed_of: List<Size?>.filled(graph.place_count, none),
   }
 
-  var wet_places = network.spread(is_open, sources, edit zones.is_wet), done = 0
+  var wet_places = graph.spread(is_open, sources, edit zones.is_wet), done = 0
   while done < wet_places.size {
-    invariant zones.are_sound(network, is_open, is_tie, sources)
-      and are_wet(wet_places, zones.is_wet)
-    invariant wet_places.size + dry_count(zones.is_wet) == network.place_count
+    invariant zones.are_sound(graph, is_open, is_tie, sources) and are_wet(wet_places, zones.is_wet)
+    invariant wet_places.size + dry_count(zones.is_wet) == graph.place_count
     invariant 0 <= done <= wet_places.size and every i in 0..done {
-      are_ties_wet(network.links, is_tie, zones.is_wet, network.links_at[wet_places[i]])
+      are_ties_wet(graph.links, is_tie, zones.is_wet, graph.links_at[wet_places[i]])
     }
 
-    decreases network.place_count - done
+    decreases graph.place_count - done
 
     here = wet_places[done]
-    for at, link in network.links_at[here] {
-      invariant are_ties_wet(network.links, is_tie, zones.is_wet, network.links_at[here][..at])
+    for at, link in graph.links_at[here] {
+      invariant are_ties_wet(graph.links, is_tie, zones.is_wet, graph.links_at[here][..at])
 
-      if is_tie[link] and not zones.is_wet[network.links[link].other_end(here)] {
-        wet_places += zones.add_feed(network, is_open, is_tie, sources, link, here)
+      if is_tie[link] and not zones.is_wet[graph.links[link].other_end(here)] {
+        wet_places += zones.add_feed(graph, is_open, is_tie, sources, link, here)
       }
     }
 
@@ -153,33 +150,33 @@ fn find_zones(network: Graph, is_open: [Bool], is_tie: [Bool], sources: [Size]) 
 // places.
 fn Zones.add_feed(
   edit self,
-  network: Graph,
+  graph: Graph,
   is_open: [Bool],
   _is_tie: [Bool],
   _sources: [Size],
   tie: Size,
   from: Size,
 ) -> List<Size> {
-  proved require @are_sound(network, is_open, _is_tie, _sources)
-  proved require tie < network.links.size
+  proved require @are_sound(graph, is_open, _is_tie, _sources)
+  proved require tie < graph.links.size
     and _is_tie[tie]
-    and (network.links[tie].a == from or network.links[tie].b == from)
-  proved require @is_wet[from] and not @is_wet[network.links[tie].other_end(from)]
-  claim @are_sound(network, is_open, _is_tie, _sources)
+    and (graph.links[tie].a == from or graph.links[tie].b == from)
+  proved require @is_wet[from] and not @is_wet[graph.links[tie].other_end(from)]
+  claim @are_sound(graph, is_open, _is_tie, _sources)
   claim are_newly_wet(result, old @is_wet, @is_wet)
     and result.size == dry_count(old @is_wet) - dry_count(@is_wet)
-  claim every place in 0..network.place_count {
+  claim every place in 0..graph.place_count {
     if (old @is_wet)[place] { @is_wet[place] }
   }
 
-  claim @is_wet[network.links[tie].other_end(from)]
+  claim @is_wet[graph.links[tie].other_end(from)]
 
   feed = Feed { tie, upstream: @feed_of[from] }
-  outlet = network.links[tie].other_end(from)
-  proof graph.start_has_route(network.links, is_open, [outlet], outlet)
-  places = network.spread(is_open, [outlet], edit @is_wet)
+  outlet = graph.links[tie].other_end(from)
+  proof start_has_route(graph.links, is_open, [outlet], outlet)
+  places = graph.spread(is_open, [outlet], edit @is_wet)
   for at, place in places {
-    invariant @feed_of.size == network.place_count and every each in 0..network.place_count {
+    invariant @feed_of.size == graph.place_count and every each in 0..graph.place_count {
       if places[..at].has(each) {
         @feed_of[each] == @feeds.size
       } else {
@@ -192,10 +189,10 @@ fn Zones.add_feed(
 
   @feeds.push(feed)
   prove every number in 0..(old @feeds).size {
-    @outlet(network.links, number) == (old self).outlet(network.links, number)
+    @outlet(graph.links, number) == (old self).outlet(graph.links, number)
   }
 
-  prove @outlet(network.links, (old @feeds).size) == outlet
+  prove @outlet(graph.links, (old @feeds).size) == outlet
   places
 }
 

@@ -91,7 +91,7 @@ proof fn Network.split_by_name(
   edge: [Size],
   ties: [Size],
   open: [Text],
-  found: Edge,
+  found: ValveSplit,
   to_close: [Size],
   to_leave: [Size],
   close: [Text],
@@ -168,7 +168,7 @@ proof fn Network.skipping_is_as_good(
   edge: [Size],
   ties: [Size],
   open: [Text],
-  found: Edge,
+  found: ValveSplit,
   close: [Text],
 ) {
   spec whole = @description.edge_valves(leak)

@@ -173,7 +173,7 @@ pub proof fn dead_ends_stay_dry(
   layout: Layout,
   edge: [Size],
   open: [Size],
-  split: Edge,
+  split: ValveSplit,
   fewer: [Size],
 ) {
   require layout.is_split_of(edge, open, split), every link in fewer { open.has(link) }
@@ -214,7 +214,7 @@ pub proof fn skipping_more_feeds_leak(
   leak: Size,
   edge: [Size],
   open: [Size],
-  split: Edge,
+  split: ValveSplit,
   link: Size,
 ) {
   require layout.is_split_of(edge, open, split),

@@ -69,7 +69,7 @@ proof fn Network.edge_by_name(
   )
 }
 
-proof fn Network.customers_by_name(self, shutdown: isolation.Shutdown, close: [Text]) {
+proof fn Network.customers_by_name(self, shutdown: isolation.Cutoff, close: [Text]) {
   require @are_same_valves(shutdown.close, close)
   require lists(
     shutdown.losing_supply,
@@ -107,7 +107,7 @@ proof fn Network.customers_by_name(self, shutdown: isolation.Shutdown, close: [T
 // Closing valves brings water to nobody, so the two lists together have just those who end up dry.
 proof fn Network.named_if_dry(
   self,
-  shutdown: isolation.Shutdown,
+  shutdown: isolation.Cutoff,
   close: [Text],
   losing: [Text],
   dry: [Text],
@@ -146,7 +146,7 @@ proof fn Network.spared_by_name(
   self,
   place: Size,
   leak: Text,
-  shutdown: isolation.Shutdown,
+  shutdown: isolation.Cutoff,
   close: [Text],
   other: [Text],
 ) {

@@ -28,33 +28,31 @@ spec fn are_in_order(feeds: [Feed]) -> Bool {
 // Each zone is just what open links join to its outlet, and the feeds make a tree of the zones.
 spec fn Zones.are_sound(
   self,
-  network: Graph,
+  graph: Graph,
   is_open: [Bool],
   is_tie: [Bool],
   sources: [Size],
 ) -> Bool {
-  @is_wet.size == network.place_count
-    and @feed_of.size == network.place_count
-    and is_tie.size == network.links.size
-    and is_sealed(network.links, is_open, @is_wet)
-    and (every i, link in network.links {
+  @is_wet.size == graph.place_count
+    and @feed_of.size == graph.place_count
+    and is_tie.size == graph.links.size
+    and is_sealed(graph.links, is_open, @is_wet)
+    and (every i, link in graph.links {
       if is_open[i] { @feed_of[link.a] == @feed_of[link.b] }
     })
     and (every place in sources {
-      place < network.place_count and @is_wet[place] and @feed_of[place] is none
+      place < graph.place_count and @is_wet[place] and @feed_of[place] is none
     })
-    and (every place in 0..network.place_count {
+    and (every place in 0..graph.place_count {
       match @feed_of[place] {
         some(number) => number < @feeds.size
           and @is_wet[place]
-          and has_route(network.links, is_open, [@outlet(network.links, number)], place)
-        none => if @is_wet[place] { has_route(network.links, is_open, sources, place) }
+          and has_route(graph.links, is_open, [@outlet(graph.links, number)], place)
+        none => if @is_wet[place] { has_route(graph.links, is_open, sources, place) }
       }
     })
     and are_in_order(@feeds)
-    and every number, feed in @feeds {
-      @is_joined(network.links, number, feed) and is_tie[feed.tie]
-    }
+    and every number, feed in @feeds { @is_joined(graph.links, number, feed) and is_tie[feed.tie] }
 }
 
 // Each tie among these links has water at both ends.
@@ -186,7 +184,7 @@ spec fn Zones.is_kept(self, is_needed: [Bool], place: Int) -> Bool {
 // outlet.
 proof fn Zones.kept_place_is_fed(
   self,
-  network: Graph,
+  graph: Graph,
   is_open: [Bool],
   is_tie: [Bool],
   sources: [Size],
@@ -194,20 +192,20 @@ proof fn Zones.kept_place_is_fed(
   now_open: [Bool],
   place: Size,
 ) {
-  require @are_sound(network, is_open, is_tie, sources), has_upstreams(@feeds, is_needed, 0)
+  require @are_sound(graph, is_open, is_tie, sources), has_upstreams(@feeds, is_needed, 0)
   require opens_just(@feeds, is_needed, is_open, now_open)
-  require place < network.place_count, @is_kept(is_needed, place)
+  require place < graph.place_count, @is_kept(is_needed, place)
   decreases if @feed_of[place] is some(number) { number + 1 } else { 0 }
-  claim has_route(network.links, now_open, sources, place)
+  claim has_route(graph.links, now_open, sources, place)
 
   if @feed_of[place] is some(number) {
-    spec outlet = @outlet(network.links, number)
-    spec inlet = network.links[@feeds[number].tie].other_end(outlet)
-    @kept_place_is_fed(network, is_open, is_tie, sources, is_needed, now_open, inlet)
-    graph.route_extends(network.links, now_open, sources, inlet, outlet)
-    graph.joined_places_agree(network.links, is_open, now_open, sources, outlet, place)
+    spec outlet = @outlet(graph.links, number)
+    spec inlet = graph.links[@feeds[number].tie].other_end(outlet)
+    @kept_place_is_fed(graph, is_open, is_tie, sources, is_needed, now_open, inlet)
+    route_extends(graph.links, now_open, sources, inlet, outlet)
+    joined_places_agree(graph.links, is_open, now_open, sources, outlet, place)
   } else {
-    graph.routes_survive(network.links, is_open, now_open, sources)
+    routes_survive(graph.links, is_open, now_open, sources)
   }
 }
 
@@ -219,7 +217,7 @@ spec fn Zones.is_kept_without(self, is_needed: [Bool], cut: Size, place: Int) ->
 // With one feed's tie shut, no open link leads out of the kept zones that aren't behind it.
 proof fn Zones.cut_zones_are_dry(
   self,
-  network: Graph,
+  graph: Graph,
   is_open: [Bool],
   is_tie: [Bool],
   sources: [Size],
@@ -227,10 +225,10 @@ proof fn Zones.cut_zones_are_dry(
   now_open: [Bool],
   cut: Size,
 ) {
-  require @are_sound(network, is_open, is_tie, sources), has_upstreams(@feeds, is_needed, 0)
+  require @are_sound(graph, is_open, is_tie, sources), has_upstreams(@feeds, is_needed, 0)
   require opens_just(@feeds, is_needed, is_open, now_open), cut < @feeds.size
-  claim every place in 0..network.place_count {
-    if has_route(network.links, now_open.with_item_at(@feeds[cut].tie, false), sources, place) {
+  claim every place in 0..graph.place_count {
+    if has_route(graph.links, now_open.with_item_at(@feeds[cut].tie, false), sources, place) {
       @is_kept_without(is_needed, cut, place)
     }
   }
@@ -238,16 +236,16 @@ proof fn Zones.cut_zones_are_dry(
   // Any other tie that's open has both of its zones behind the cut, or neither.
   prove every number, feed in @feeds {
     if is_needed[number] and number != cut {
-      @is_kept_without(is_needed, cut, network.links[feed.tie].a)
-        == @is_kept_without(is_needed, cut, network.links[feed.tie].b)
+      @is_kept_without(is_needed, cut, graph.links[feed.tie].a)
+        == @is_kept_without(is_needed, cut, graph.links[feed.tie].b)
     }
   }
 
-  graph.routes_stay_inside(
-    network.links,
+  routes_stay_inside(
+    graph.links,
     now_open.with_item_at(@feeds[cut].tie, false),
     sources,
-    range_list(0, network.place_count).map(place => @is_kept_without(is_needed, cut, place)),
+    range_list(0, graph.place_count).map(place => @is_kept_without(is_needed, cut, place)),
   )
 }
 
@@ -269,7 +267,7 @@ spec fn Zones.are_choices(self, connections: [Size], numbers: [Size]) -> Bool {
 
 proof fn Zones.feed_is_needed(
   self,
-  network: Graph,
+  graph: Graph,
   is_open: [Bool],
   is_tie: [Bool],
   sources: [Size],
@@ -279,23 +277,23 @@ proof fn Zones.feed_is_needed(
   now_open: [Bool],
   number: Size,
 ) {
-  require @are_sound(network, is_open, is_tie, sources), are_needed(@feeds, choices, is_needed, 0)
+  require @are_sound(graph, is_open, is_tie, sources), are_needed(@feeds, choices, is_needed, 0)
   require opens_just(@feeds, is_needed, is_open, now_open), number < @feeds.size, is_needed[number]
   require every places in customers {
-    every place in places { place < network.place_count }
+    every place in places { place < graph.place_count }
   }
 
   require choices.size == customers.size,
     every i, places in customers { @are_choices(places, choices[i]) }
-  claim cuts_off_someone(network.links, now_open, sources, customers, @feeds[number].tie)
+  claim cuts_off_someone(graph.links, now_open, sources, customers, @feeds[number].tie)
 
   someone_depends(@feeds, choices, is_needed, number)
-  @cut_zones_are_dry(network, is_open, is_tie, sources, is_needed, now_open, number)
+  @cut_zones_are_dry(graph, is_open, is_tie, sources, is_needed, now_open, number)
   prove every i, places in customers {
     if depends_on(@feeds, choices[i], is_needed, number) {
-      is_served(network.links, now_open, sources, places)
+      is_served(graph.links, now_open, sources, places)
         and not is_served(
-          network.links,
+          graph.links,
           now_open.with_item_at(@feeds[number].tie, false),
           sources,
           places,
@@ -303,9 +301,9 @@ proof fn Zones.feed_is_needed(
     }
   } by {
     prove every place in places {
-      if @is_kept(is_needed, place) { has_route(network.links, now_open, sources, place) }
+      if @is_kept(is_needed, place) { has_route(graph.links, now_open, sources, place) }
     } by {
-      @kept_place_is_fed(network, is_open, is_tie, sources, is_needed, now_open, place)
+      @kept_place_is_fed(graph, is_open, is_tie, sources, is_needed, now_open, place)
     }
   }
 }
