@@ -1,6 +1,7 @@
 // Works out a shutdown on a network whose parts have numbers in place of names.
 
 import ./graph { Graph, has_route }
+import ./numbers { filter_lists, lists, numbers_where }
 import ./ties
 
 part proofs/isolation
@@ -376,22 +377,4 @@ fn Layout.supplied_through(self, is_open: [Bool]) -> List<Bool> {
 
   is_wet = @graph.flood(is_open, @sources)
   @customers.map(places => places.any(place => is_wet[place]))
-}
-
-// These are just the numbers below `count` that pass the test, in order and with no repeats.
-pub spec fn lists(numbers: [Size], count: Size, test: pure fn(Size) -> Bool) -> Bool {
-  (every number in numbers { number < count })
-    and (every number in 0..count { numbers.has(number) == test(number) })
-    and every i in 1..numbers.size { numbers[i - 1] < numbers[i] }
-}
-
-fn numbers_where(count: Size, test: pure fn(Size) -> Bool) -> List<Size> {
-  var numbers = List<Size>()
-  for number in 0..count {
-    invariant lists(numbers, number, test)
-
-    if test(number) { numbers.push(number) }
-  }
-
-  numbers
 }

@@ -2,12 +2,13 @@
 
 import ./description { Customer, Description, Part, Valve, ValveState, covers }
 import ./graph { Graph, Link }
-import ./isolation { Backfeed, ValveSplit, Joint, Layout, lists }
+import ./isolation { Backfeed, ValveSplit, Joint, Layout }
 import ./legibility { first_hidden_char, is_legible }
 import ./names { DuplicateName, Kind, Names, UnknownName, is_repeated }
+import ./numbers { filters_agree, is_ascending, lists, picks }
 import ./plan { Plan, Segment, Shutdown, Unstoppable }
 
-part proofs/backfeed, proofs/dead_ends, proofs/lists, proofs/network, proofs/outcome, proofs/routes
+part proofs/backfeed, proofs/dead_ends, proofs/network, proofs/outcome, proofs/routes
 
 pub type Network {
   // Only claims read these three, so they aren't stored.
@@ -367,7 +368,6 @@ pub fn Network.plan(self, leak: Str, backfeed: Bool = false, skip_dead_ends: Boo
     segment: @name_segment(leak, found.segment),
     outcome: match found.verdict {
       :isolated(shutdown) => {
-        proof ascending_pairs(shutdown.close)
         valves = @valves_on(shutdown.close)
         close = @valves.of_numbers(valves)
         losing_supply = @customers.of_numbers(shutdown.losing_supply)
@@ -462,7 +462,6 @@ fn Network.add_backfeed(
     and @are_customers_for(named.close, open, named.losing_supply, back_fed, named.already_dry)
 
   found = @layout.find_backfeed(place, plain)
-  proof ascending_pairs(found.open)
   valves = @valves_on(found.open)
   open = @valves.of_numbers(valves)
   losing_supply = @customers.of_numbers(found.losing_supply)
@@ -551,7 +550,6 @@ fn Network.name_segment(self, _leak: Str, places: [Size]) -> Segment {
   pipe_count = @places.pipes.all.size
   pipes = places.filter(place => place < pipe_count)
   junctions = places.filter(place => place >= pipe_count).map(place => Size(place - pipe_count))
-  proof ascending_pairs(places)
   stuck = @stuck_valves_on(pipes)
 
   prove every i, valve in @description.valves {

@@ -175,8 +175,6 @@ proof fn Network.back_fed_by_name(
     @layout.open_after(links, found.open),
     @layout.sources,
   )
-  ascending_pairs(found.losing_supply)
-  ascending_pairs(found.back_fed)
   picks(
     @description.customers,
     found.losing_supply,

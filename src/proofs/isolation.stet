@@ -232,13 +232,3 @@ pub proof fn skipping_more_feeds_leak(
   ends_agree(layout, rest, open, link)
   if not layout.is_fed(leak, rest, open) { segment_is_dry(layout, leak, rest, open) }
 }
-
-// Filtering keeps the numbers in order.
-proof fn filter_lists(numbers: [Size], count: Size, keep: pure fn(Size) -> Bool) {
-  require lists(numbers, count, number => numbers.has(number))
-  decreases numbers.size
-  claim lists(numbers.filter(keep), count, number => numbers.has(number) and keep(number))
-  claim every number in numbers { number <= numbers[numbers.size - 1] }
-
-  if numbers.size > 0 { filter_lists(numbers[..numbers.size - 1], count, keep) }
-}

@@ -156,3 +156,17 @@ proof fn covered_ends(
     == ((description.pipes[at].from != junction or has_chosen(valve_on, 2 * at, is_chosen))
       and (description.pipes[at].to != junction or has_chosen(valve_on, 2 * at + 1, is_chosen)))
 }
+
+proof fn ends_of_pipes(pipes: [Size], ends: [Size]) {
+  require is_ascending(pipes), every pipe in pipes { pipe < 1 << 48 }
+  require ends == pipes.flat_map(pipe => ends_of(pipe))
+  decreases pipes.size
+  claim is_ascending(ends)
+  claim every link: Size { ends.has(link) == pipes.has(link / 2) }
+
+  if pipes.last() is some(last) {
+    spec before = pipes[..pipes.size - 1]
+    spec earlier = before.flat_map(pipe => ends_of(pipe))
+    ends_of_pipes(before, earlier)
+  }
+}
