@@ -4,7 +4,7 @@ import ./graph { Graph, has_route }
 import ./numbers { filter_lists, lists, numbers_where }
 import ./ties
 
-part proofs/isolation
+part proofs/isolation/backfeeds, proofs/isolation/dead_ends, proofs/isolation/segments
 
 // What there is on a link to stop the water.
 pub type Joint = no_valve | working | closed | locked_closed | stuck_open
@@ -173,11 +173,7 @@ pub fn Layout.isolate(self, leak: Size) -> Isolation {
 
   // The list has everyone who had supply and then has none, and nobody else.
   claim if result.verdict is :isolated(cutoff) {
-    lists(
-      cutoff.losing_supply,
-      @customers.size,
-      customer => @has_supply(customer, [], []) and not @has_supply(customer, cutoff.close, []),
-    )
+    lists(cutoff.losing_supply, @customers.size, i => @loses_supply(i, cutoff.close, []))
   }
 
   claim if result.verdict is :isolated(cutoff) {

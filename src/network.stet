@@ -8,7 +8,11 @@ import ./names { DuplicateName, Kind, Names, UnknownName, is_repeated }
 import ./numbers { filters_agree, is_ascending, lists, picks }
 import ./plan { Plan, Segment, Shutdown, Unstoppable }
 
-part proofs/backfeed, proofs/dead_ends, proofs/network, proofs/outcome, proofs/routes
+part proofs/network/backfeed
+part proofs/network/dead_ends
+part proofs/network/numbering
+part proofs/network/outcome
+part proofs/network/routes
 
 pub type Network {
   // Only claims read these three, so they aren't stored.

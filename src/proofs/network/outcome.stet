@@ -74,7 +74,7 @@ proof fn Network.customers_by_name(self, shutdown: isolation.Cutoff, close: [Tex
   require lists(
     shutdown.losing_supply,
     @layout.customers.size,
-    i => @layout.has_supply(i, [], []) and not @layout.has_supply(i, shutdown.close, []),
+    i => @layout.loses_supply(i, shutdown.close, []),
   )
   require lists(
     shutdown.already_dry,
@@ -116,7 +116,7 @@ proof fn Network.named_if_dry(
   require lists(
     shutdown.losing_supply,
     @layout.customers.size,
-    i => @layout.has_supply(i, [], []) and not @layout.has_supply(i, shutdown.close, []),
+    i => @layout.loses_supply(i, shutdown.close, []),
   )
   require lists(
     shutdown.already_dry,
@@ -154,7 +154,7 @@ proof fn Network.spared_by_name(
   require lists(
     shutdown.losing_supply,
     @layout.customers.size,
-    i => @layout.has_supply(i, [], []) and not @layout.has_supply(i, shutdown.close, []),
+    i => @layout.loses_supply(i, shutdown.close, []),
   )
   require every links: List<Size> {
     @layout.is_fed(place, links, [])
