@@ -9,6 +9,7 @@ import ./src/description
 import ./src/names
 import ./src/network
 import ./src/plan
+import ./src/refusals
 
 pub type Network = network.Network
 
@@ -28,9 +29,9 @@ pub type Shutdown = plan.Shutdown
 pub type Unstoppable = plan.Unstoppable
 
 // Why a description or a request is refused.
-pub type BadPart = network.BadPart
-pub type Fault = network.Fault
-pub type NotClosed = network.NotClosed
+pub type BadPart = refusals.BadPart
+pub type Fault = refusals.Fault
+pub type NotClosed = refusals.NotClosed
 pub type DuplicateName = names.DuplicateName
 pub type UnknownName = names.UnknownName
 pub type Kind = names.Kind
