@@ -13,6 +13,7 @@ import ./plan { Plan, Segment, Shutdown, Unstoppable }
 import ./refusals { BadPart, NotClosed }
 
 part network/building, network/naming, network/planning, network/reports
+part proofs/network/agreement
 part proofs/network/backfeed
 part proofs/network/dead_ends
 part proofs/network/numbering

@@ -30,7 +30,8 @@ fn Network.name_segment(self, _leak: Str, places: [Size]) -> Segment {
   pipe_count = @places.pipes.all.size
   pipes = places.filter(place => place < pipe_count)
   junctions = places.filter(place => place >= pipe_count).map(place => Size(place - pipe_count))
-  stuck = @stuck_valves_on(pipes)
+  stuck_ends = @stuck_ends_of(pipes)
+  stuck_valves = @name_valves(stuck_ends)
 
   prove every i, valve in @description.valves {
     @part_at(@link_of[i] / 2) == :pipe(valve.pipe)
@@ -51,39 +52,48 @@ fn Network.name_segment(self, _leak: Str, places: [Size]) -> Segment {
     name => name,
     @places.junctions.all,
   )
-  proof picks(
-    @description.valves,
-    stuck,
+  proof @picks_valves(
+    stuck_ends,
+    stuck_valves,
     valve => valve.state is :stuck_open and @description.is_in_segment(_leak, :pipe(valve.pipe)),
-    valve => valve.id,
-    @valves.all,
   )
   Segment {
     pipes: @places.pipes.of_numbers(pipes),
     junctions: @places.junctions.of_numbers(junctions),
-    stuck_valves: @valves.of_numbers(stuck),
+    stuck_valves,
   }
 }
 
-fn Network.stuck_valves_on(self, pipes: [Size]) -> List<Size> {
+// Returns the links that have stuck valves, among the ends of these pipes.
+fn Network.stuck_ends_of(self, pipes: [Size]) -> List<Size> {
   proved require is_ascending(pipes), every pipe in pipes { pipe < @description.pipes.size }
-  claim is_ascending(result) and every valve in result { valve < @link_of.size }
+  claim @have_valves(result)
   claim every i, valve in @description.valves {
-    result.has(i) == (valve.state is :stuck_open and pipes.has(@link_of[i] / 2))
+    result.has(@link_of[i]) == (valve.state is :stuck_open and pipes.has(@link_of[i] / 2))
   }
 
   ends = pipes.flat_map(pipe => ends_of(pipe))
   proof ends_of_pipes(pipes, ends)
-  @valves_on(ends.filter(link => @layout.joints[link] is :stuck_open))
+  ends.filter(link => @layout.joints[link] is :stuck_open)
 }
 
-// Returns the numbers of the valves on these links, in the description's order.
-fn Network.valves_on(self, links: [Size]) -> List<Size> {
-  proved require is_ascending(links)
-  proved require every link in links { link < @valve_on.size and @valve_on[link] is not none }
-  claim is_ascending(result) and every valve in result { valve < @link_of.size }
-  claim every valve, link in @link_of { result.has(valve) == links.has(link) }
+fn Network.name_valves(self, links: [Size]) -> List<Text> {
+  proved require @have_valves(links)
+  claim @are_valves_on(links, result)
 
-  valves = links.map(link => @valve_on[link] else panic("a plan only names links that have valves"))
-  valves.sorted()
+  found = links.map(link => @valve_on[link] else panic("a plan only names links that have valves"))
+  valves = found.sorted()
+  named = @valves.of_numbers(valves)
+
+  prove is_ascending(valves) and every valve in valves { valve < @link_of.size }
+  prove every valve, link in @link_of { valves.has(valve) == links.has(link) }
+  prove @are_same_valves(links, named)
+  proof picks(
+    @description.valves,
+    valves,
+    valve => named.has(valve.id),
+    valve => valve.id,
+    @valves.all,
+  )
+  named
 }

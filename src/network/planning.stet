@@ -182,12 +182,11 @@ pub fn Network.plan(self, leak: Str, backfeed: Bool = false, skip_dead_ends: Boo
     segment: @name_segment(leak, found.segment),
     outcome: match found.verdict {
       :isolated(shutdown) => {
-        valves = @valves_on(shutdown.close)
-        close = @valves.of_numbers(valves)
+        close = @name_valves(shutdown.close)
         losing_supply = @customers.of_numbers(shutdown.losing_supply)
         already_dry = @customers.of_numbers(shutdown.already_dry)
 
-        proof @edge_by_name(place, leak, shutdown.close, valves, close)
+        proof @picks_valves(shutdown.close, close, valve => @description.is_edge_valve(leak, valve))
         proof @supply_agrees(shutdown.close, close, [], [])
         proof @closing_is_safe(place, leak, shutdown.close, close)
         proof @customers_by_name(shutdown, close)
@@ -276,12 +275,11 @@ fn Network.add_backfeed(
     and @are_customers_for(named.close, open, named.losing_supply, back_fed, named.already_dry)
 
   found = @layout.find_backfeed(place, plain)
-  valves = @valves_on(found.open)
-  open = @valves.of_numbers(valves)
+  open = @name_valves(found.open)
   losing_supply = @customers.of_numbers(found.losing_supply)
   back_fed = @customers.of_numbers(found.back_fed)
 
-  proof @opened_by_name(found.open, valves, open)
+  proof @picks_valves(found.open, open, valve => valve.state is :closed and open.has(valve.id))
   proof @opening_by_name(place, _leak, plain.close, named.close, found, open)
   proof @back_fed_by_name(
     place, plain.close, named.close, found, open, losing_supply, back_fed, named.already_dry,
@@ -311,25 +309,11 @@ fn Network.leave_dead_ends_open(
     and @is_as_good_as(_leak, named.close, old named.close, named.opened())
 
   found = @layout.find_dead_ends(edge, opened)
-  to_close = @valves_on(found.close)
-  to_leave = @valves_on(found.leave_open)
-  close = @valves.of_numbers(to_close)
-  leave_open = @valves.of_numbers(to_leave)
+  close = @name_valves(found.close)
+  leave_open = @name_valves(found.leave_open)
 
-  proof @same_valves_by_name(found.close, to_close, close)
   proof @dead_ends_by_name(_place, _leak, edge, opened, named.opened())
-  proof @split_by_name(
-    _place,
-    _leak,
-    edge,
-    opened,
-    named.opened(),
-    found,
-    to_close,
-    to_leave,
-    close,
-    leave_open,
-  )
+  proof @split_by_name(_place, _leak, edge, opened, named.opened(), found, close, leave_open)
   proof @skipping_is_as_good(_place, _leak, edge, opened, named.opened(), found, close)
   named.close = close
   named.leave_open = leave_open

@@ -37,23 +37,6 @@ spec fn Network.are_customers_for(
     }
 }
 
-proof fn Network.safety_agrees(
-  self,
-  place: Size,
-  leak: Text,
-  links: [Size],
-  close: [Text],
-  ties: [Size],
-  open: [Text],
-) {
-  require is_pipe_at(@description, place, leak)
-  require @are_same_valves(links, close), @are_same_valves(ties, open)
-  claim @layout.is_safe(place, links, ties) == @description.is_safe(leak, close, open)
-
-  @supply_agrees([], [], [], [])
-  @supply_agrees(links, close, ties, open)
-}
-
 // Closing valves takes water nowhere new.
 proof fn Network.closing_is_safe(self, place: Size, leak: Text, links: [Size], close: [Text]) {
   require is_pipe_at(@description, place, leak), @are_same_valves(links, close)
@@ -67,29 +50,6 @@ proof fn Network.closing_is_safe(self, place: Size, leak: Text, links: [Size], c
     @layout.sources,
   )
   @safety_agrees(place, leak, links, close, [], [])
-}
-
-proof fn Network.opened_by_name(self, ties: [Size], valves: [Size], open: [Text]) {
-  require every link in ties {
-    link < @layout.joints.size and @layout.joints[link] is :closed
-  }
-
-  require is_ascending(valves), every valve in valves { valve < @link_of.size }
-  require every valve, link in @link_of { valves.has(valve) == ties.has(link) }
-  require open == valves.map(valve => @valves.all[valve])
-  claim @are_same_valves(ties, open)
-  claim open == @description.valves_where(valve => valve.state is :closed and open.has(valve.id))
-  claim every name in open {
-    any valve in @description.valves { valve.id == name }
-  }
-
-  picks(
-    @description.valves,
-    valves,
-    valve => valve.state is :closed and open.has(valve.id),
-    valve => valve.id,
-    @valves.all,
-  )
 }
 
 proof fn Network.opening_by_name(

@@ -2,8 +2,8 @@
 part of network
 
 // These links have closed valves, which are the named ones.
-spec fn Network.are_ties_for(self, ties: [Size], open: [Text]) -> Bool {
-  @are_same_valves(ties, open) and every link in ties {
+spec fn Network.are_ties_for(self, open_links: [Size], open: [Text]) -> Bool {
+  @are_same_valves(open_links, open) and every link in open_links {
     link < @layout.joints.size and @layout.joints[link] is :closed
   }
 }
@@ -45,42 +45,41 @@ spec fn Network.is_as_good_as(self, leak: Text, close: [Text], edge: [Text], ope
     }
 }
 
-proof fn Network.same_valves_by_name(self, links: [Size], valves: [Size], listed: [Text]) {
-  require every valve in valves { valve < @link_of.size }
-  require every valve, link in @link_of { valves.has(valve) == links.has(link) }
-  require listed == valves.map(valve => @valves.all[valve])
-  claim @are_same_valves(links, listed)
-}
-
 // The segment is dry, so an edge valve has water at neither end just if it has none behind it.
 proof fn Network.dead_ends_by_name(
   self,
   place: Size,
   leak: Text,
   edge: [Size],
-  ties: [Size],
+  open_links: [Size],
   open: [Text],
 ) {
-  require is_pipe_at(@description, place, leak), @are_same_valves(ties, open)
+  require is_pipe_at(@description, place, leak), @are_same_valves(open_links, open)
   require lists(edge, @layout.joints.size, link => @layout.is_edge_valve(place, link))
   require @are_same_valves(edge, @description.edge_valves(leak))
   require not @description.is_fed(:pipe(leak), @description.edge_valves(leak), open)
-  claim @are_dead_ends(leak, edge, ties, open)
+  claim @are_dead_ends(leak, edge, open_links, open)
 
   @segments_agree(place, leak)
-  @supply_agrees(edge, @description.edge_valves(leak), ties, open)
-  isolation.segment_is_dry(@layout, place, edge, ties)
+  @supply_agrees(edge, @description.edge_valves(leak), open_links, open)
+  isolation.segment_is_dry(@layout, place, edge, open_links)
   prove every i, valve in @description.valves {
     @part_at(@layout.graph.links[@link_of[i]].a) == :pipe(valve.pipe)
       and @part_at(@layout.graph.links[@link_of[i]].b) == :junction(valve.junction)
   }
 }
 
-spec fn Network.are_dead_ends(self, leak: Text, edge: [Size], ties: [Size], open: [Text]) -> Bool {
+spec fn Network.are_dead_ends(
+  self,
+  leak: Text,
+  edge: [Size],
+  open_links: [Size],
+  open: [Text],
+) -> Bool {
   every i, valve in @description.valves {
     @description.is_edge_valve(leak, valve) == edge.has(@link_of[i])
       and @description.has_dead_end(leak, valve, open)
-        == (edge.has(@link_of[i]) and not @layout.has_water_at(@link_of[i], edge, ties))
+        == (edge.has(@link_of[i]) and not @layout.has_water_at(@link_of[i], edge, open_links))
   }
 }
 
@@ -89,50 +88,34 @@ proof fn Network.split_by_name(
   place: Size,
   leak: Text,
   edge: [Size],
-  ties: [Size],
+  open_links: [Size],
   open: [Text],
   found: ValveSplit,
-  to_close: [Size],
-  to_leave: [Size],
   close: [Text],
   leave_open: [Text],
 ) {
-  require is_pipe_at(@description, place, leak), @are_same_valves(ties, open)
+  require is_pipe_at(@description, place, leak), @are_same_valves(open_links, open)
   require every link in edge { @layout.is_edge_valve(place, link) }
-  require @layout.is_split_of(edge, ties, found), @are_dead_ends(leak, edge, ties, open)
-  require @are_same_valves(found.close, close), @are_same_valves(found.leave_open, leave_open)
-  require is_ascending(to_close), every valve in to_close { valve < @link_of.size }
-  require is_ascending(to_leave), every valve in to_leave { valve < @link_of.size }
-  require every valve, link in @link_of { to_close.has(valve) == found.close.has(link) }
-  require every valve, link in @link_of { to_leave.has(valve) == found.leave_open.has(link) }
-  require close == to_close.map(valve => @valves.all[valve])
-  require leave_open == to_leave.map(valve => @valves.all[valve])
+  require @layout.is_split_of(edge, open_links, found), @are_dead_ends(leak, edge, open_links, open)
+  require @are_valves_on(found.close, close), @are_valves_on(found.leave_open, leave_open)
   claim @are_valves_for(leak, close, leave_open, open)
 
-  picks(
-    @description.valves,
-    to_leave,
-    valve => @description.has_dead_end(leak, valve, open),
-    valve => valve.id,
-    @valves.all,
-  )
-  picks(
-    @description.valves,
-    to_close,
+  @picks_valves(found.leave_open, leave_open, valve => @description.has_dead_end(leak, valve, open))
+  @picks_valves(
+    found.close,
+    close,
     valve => @description.is_edge_valve(leak, valve) and not leave_open.has(valve.id),
-    valve => valve.id,
-    @valves.all,
   )
 
   prove every i, valve in @description.valves {
     if close.has(valve.id) { @description.holds_back_water(leak, valve.id, close, open) }
   } by {
     spec link = @link_of[i]
-    isolation.skipping_more_feeds_leak(@layout, place, edge, ties, found, link)
+    isolation.skipping_more_feeds_leak(@layout, place, edge, open_links, found, link)
     @supply_agrees(
       found.close.filter(other => other != link),
       close.filter(other => other != valve.id),
-      ties,
+      open_links,
       open,
     )
   }
@@ -146,19 +129,19 @@ proof fn Network.alike_by_name(
   close: [Text],
   other_links: [Size],
   other: [Text],
-  ties: [Size],
+  open_links: [Size],
   open: [Text],
 ) {
-  require is_pipe_at(@description, place, leak), @are_same_valves(ties, open)
+  require is_pipe_at(@description, place, leak), @are_same_valves(open_links, open)
   require @are_same_valves(links, close), @are_same_valves(other_links, other)
   require every at in 0..@layout.graph.place_count {
-    @layout.is_fed(at, links, ties) == @layout.is_fed(at, other_links, ties)
+    @layout.is_fed(at, links, open_links) == @layout.is_fed(at, other_links, open_links)
   }
 
   claim @description.feeds_alike(leak, close, other, open)
 
-  @supply_agrees(links, close, ties, open)
-  @supply_agrees(other_links, other, ties, open)
+  @supply_agrees(links, close, open_links, open)
+  @supply_agrees(other_links, other, open_links, open)
 }
 
 proof fn Network.skipping_is_as_good(
@@ -166,23 +149,23 @@ proof fn Network.skipping_is_as_good(
   place: Size,
   leak: Text,
   edge: [Size],
-  ties: [Size],
+  open_links: [Size],
   open: [Text],
   found: ValveSplit,
   close: [Text],
 ) {
   spec whole = @description.edge_valves(leak)
 
-  require is_pipe_at(@description, place, leak), @layout.is_split_of(edge, ties, found)
+  require is_pipe_at(@description, place, leak), @layout.is_split_of(edge, open_links, found)
   require @are_same_valves(edge, whole),
-    @are_same_valves(ties, open),
+    @are_same_valves(open_links, open),
     @are_same_valves(found.close, close)
 
   claim @is_as_good_as(leak, close, whole, open)
 
-  isolation.dead_ends_stay_dry(@layout, edge, ties, found, ties)
-  @alike_by_name(place, leak, found.close, close, edge, whole, ties, open)
-  isolation.dead_ends_stay_dry(@layout, edge, ties, found, [])
+  isolation.dead_ends_stay_dry(@layout, edge, open_links, found, open_links)
+  @alike_by_name(place, leak, found.close, close, edge, whole, open_links, open)
+  isolation.dead_ends_stay_dry(@layout, edge, open_links, found, [])
   @alike_by_name(place, leak, found.close, close, edge, whole, [], [])
   filters_agree(
     @description.customers,
@@ -195,7 +178,7 @@ proof fn Network.skipping_is_as_good(
   } by {
     spec others = open.filter(other => other != valve)
     spec fewer = @links_under(others)
-    isolation.dead_ends_stay_dry(@layout, edge, ties, found, fewer)
+    isolation.dead_ends_stay_dry(@layout, edge, open_links, found, fewer)
     @alike_by_name(place, leak, found.close, close, edge, whole, fewer, others)
   }
 }

@@ -1,74 +1,6 @@
 // Carries what `Layout.isolate` claims of its outcome over from numbers to names.
 part of network
 
-// The links and the names pick out the same valves.
-spec fn Network.are_same_valves(self, links: [Size], close: [Text]) -> Bool {
-  every i, valve in @description.valves { links.has(@link_of[i]) == close.has(valve.id) }
-}
-
-// The links that the named valves are on.
-spec fn Network.links_under(self, close: [Text]) -> [Size] {
-  claim @are_same_valves(result, close) and result.size <= @link_of.size
-
-  @link_of.filter(
-    link => has_chosen(@valve_on, link, i => @valves.all.get(i) is some(name) and close.has(name))
-  )
-}
-
-proof fn Network.supply_agrees(self, links: [Size], close: [Text], ties: [Size], open: [Text]) {
-  require @are_same_valves(links, close), @are_same_valves(ties, open)
-  claim every place in 0..@layout.graph.place_count {
-    @layout.is_fed(place, links, ties) == @description.is_fed(@part_at(place), close, open)
-  }
-
-  claim every i, customer in @description.customers {
-    @layout.has_supply(i, links, ties) == @description.has_supply(customer, close, open)
-  }
-
-  spec sources = @description.sources.map(source => Part.junction(source.junction))
-  prove every place in 0..@layout.graph.place_count {
-    @layout.is_fed(place, links, ties) == @description.is_fed(@part_at(place), close, open)
-  } by {
-    @routes_agree(@layout.open_after(links, ties), close, open, @layout.sources, sources, place)
-  }
-
-  prove every i, customer in @description.customers {
-    @layout.has_supply(i, links, ties) == @description.has_supply(customer, close, open)
-  } by {
-    spec places = @layout.customers[i]
-    prove every k, name in customer.junctions {
-      @part_at(places[customer.pipes.size + k]) == :junction(name)
-    }
-  }
-}
-
-proof fn Network.edge_by_name(
-  self,
-  place: Size,
-  leak: Text,
-  links: [Size],
-  valves: [Size],
-  close: [Text],
-) {
-  require is_pipe_at(@description, place, leak)
-  require lists(links, @layout.joints.size, link => @layout.is_edge_valve(place, link))
-  require is_ascending(valves), every valve in valves { valve < @link_of.size }
-  require every valve, link in @link_of { valves.has(valve) == links.has(link) }
-  require close == valves.map(valve => @valves.all[valve])
-  claim close == @description.valves_where(valve => @description.is_edge_valve(leak, valve))
-  claim @are_same_valves(links, close)
-
-  @segments_agree(place, leak)
-
-  picks(
-    @description.valves,
-    valves,
-    valve => @description.is_edge_valve(leak, valve),
-    valve => valve.id,
-    @valves.all,
-  )
-}
-
 proof fn Network.customers_by_name(self, shutdown: isolation.Cutoff, close: [Text]) {
   require @are_same_valves(shutdown.close, close)
   require lists(
