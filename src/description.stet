@@ -5,9 +5,9 @@ import scan
 import ./graph { Steps }
 import ./legibility { is_legible }
 import ./names { Kind, are_distinct }
-import ./plan { Segment }
+import ./plan { Segment, Shutdown, Unstoppable }
 
-part supply, validity
+part assurances, correctness, supply, validity
 
 pub data Description {
   junctions: List<Text>,  // wherever pipes meet or end

@@ -28,6 +28,12 @@ pub data Shutdown {
 pub spec fn Shutdown.opened(self) -> [Text] { @open else [] }
 pub spec fn Shutdown.left_open(self) -> [Text] { @leave_open else [] }
 
+pub spec fn Shutdown.has_lists_for(self, backfeed: Bool, skip_dead_ends: Bool) -> Bool {
+  (@open is not none) == backfeed
+    and (@back_fed is not none) == backfeed
+    and (@leave_open is not none) == skip_dead_ends
+}
+
 // No working valve lies between these sources and the leak.
 pub data Unstoppable { sources: List<Text> }
 

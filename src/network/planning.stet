@@ -6,168 +6,35 @@ part of network
 // end behind it is listed as one that may be left open, and not as one to close.
 pub fn Network.plan(self, leak: Str, backfeed: Bool = false, skip_dead_ends: Bool = false) -> Plan
     fails UnknownName {
-  // There's a plan for a leak in any pipe that there is.
+  // These define the plan. There's one for a leak in any pipe that there is.
   claim succeeds == @description.has_pipe(leak)
-  claim if succeeds { result.leak == leak }
-
-  // The crew can read back the name of every pipe and valve in it.
   claim if succeeds {
-    every name in result.pipes_and_valves() { is_legible(name) }
+    result.leak == leak
+      and result.overridden == @record.overridden_by(@reported)
+      and @description.is_segment_of(leak, result.segment)
+      and match result.outcome {
+        :isolated(shutdown) =>
+          @description.is_shutdown_for(leak, backfeed, skip_dead_ends, shutdown)
+        :impossible(unstoppable) => @description.is_unstoppable(leak, unstoppable)
+      }
   }
 
-  // It names just the valves that are on record as closed and have been reported stuck.
-  claim if succeeds { result.overridden == @record.overridden_by(@reported) }
+  // These three follow from the definition.
+  claim if succeeds and result.outcome is :isolated(shutdown) {
+    @description.does_no_harm(leak, shutdown)
+  }
 
-  // It never counts on water passing a valve that the record has shut without saying so, and it
-  // raises no false alarm.
+  // The plan never counts on water passing a valve that the record has shut without saying so, and
+  // it raises no false alarm.
   claim if succeeds {
     every i, valve in @record.valves {
       result.overridden.has(valve.id) == (valve.is_shut([], []) and @description.lets_water_by(i))
     }
   }
 
-  // The segment is all that no valve can part from the leak.
-  claim if succeeds { @description.is_segment_of(leak, result.segment) }
-
-  // The valves to close are the working ones on its edge, apart from any that may be left open, and
-  // they leave no route to the leak.
-  claim if succeeds and result.outcome is :isolated(shutdown) {
-    shutdown.close == @description.valves_where(
-      valve => @description.is_edge_valve(leak, valve) and not shutdown.left_open().has(valve.id)
-    )
-  }
-
-  claim if succeeds and result.outcome is :isolated(shutdown) {
-    not @description.is_fed(:pipe(leak), shutdown.close, [])
-  }
-
-  // The crew is never sent to a valve that's stuck or already closed.
-  claim if succeeds and result.outcome is :isolated(shutdown) {
-    every valve in @description.valves {
-      if shutdown.close.has(valve.id) { valve.state is :open }
-    }
-  }
-
-  // The list has everyone who had supply and then has none, and nobody else.
-  claim if succeeds and result.outcome is :isolated(shutdown) {
-    shutdown.losing_supply == @description.customers_where(
-      customer => @description.loses_supply(customer, shutdown.close, shutdown.opened())
-    )
-  }
-
-  claim if succeeds and result.outcome is :isolated(shutdown) {
-    shutdown.already_dry
-      == @description.customers_where(customer => not @description.has_supply(customer, [], []))
-  }
-
-  // Nobody is left dry without being named, and nobody who's named still has water.
-  claim if succeeds and result.outcome is :isolated(shutdown) {
-    every customer in @description.customers {
-      @description.has_supply(customer, shutdown.close, shutdown.opened())
-        != (shutdown.losing_supply.has(customer.id) or shutdown.already_dry.has(customer.id))
-    }
-  }
-
-  // No other way of stopping the leak would have spared anyone who loses supply.
-  claim if succeeds and result.outcome is :isolated(shutdown) {
-    every other: List<Text> {
-      @description.is_fed(:pipe(leak), other, []) or every customer in @description.customers {
-        if @description.loses_supply(customer, shutdown.close, shutdown.opened()) {
-          @description.loses_supply(customer, other, [])
-        }
-      }
-    }
-  }
-
-  // A back-feed's two lists are there just if one was asked for.
-  claim if succeeds and result.outcome is :isolated(shutdown) {
-    (shutdown.open is not none) == backfeed and (shutdown.back_fed is not none) == backfeed
-  }
-
-  // With the valves closed and opened, no water gets to the leak or to a main that was dry.
-  claim if succeeds and result.outcome is :isolated(shutdown) {
-    @description.is_safe(leak, shutdown.close, shutdown.opened())
-  }
-
-  // The crew is only sent to open a valve that's closed, isn't locked, and is needed.
-  claim if succeeds and result.outcome is :isolated(shutdown) and shutdown.open is some(open) {
-    open == @description.valves_where(valve => valve.state is :closed and open.has(valve.id))
-      and every valve in open { @description.is_needed(valve, shutdown.close, open) }
-  }
-
-  // No other back-feed would have spared anyone who still loses supply.
-  claim if succeeds and result.outcome is :isolated(shutdown) and shutdown.open is some(open) {
-    @description.spares_the_most(leak, shutdown.close, open)
-  }
-
-  // The back-fed are just those who keep their supply because of it.
-  claim if succeeds and result.outcome is :isolated(shutdown) and shutdown.back_fed is some(fed) {
-    fed == @description.customers_where(
-      customer => @description.is_back_fed(customer, shutdown.close, shutdown.opened())
-    )
-  }
-
-  // Everyone who'd lose supply without the back-feed is on just one list, and nobody else is.
-  claim if succeeds and result.outcome is :isolated(shutdown) and shutdown.back_fed is some(fed) {
-    every customer in @description.customers {
-      if @description.loses_supply(customer, shutdown.close, []) {
-        fed.has(customer.id) != shutdown.losing_supply.has(customer.id)
-      } else {
-        not fed.has(customer.id) and not shutdown.losing_supply.has(customer.id)
-      }
-    }
-  }
-
-  // The valves that may be left open are listed just if that was asked for, and are those with only
-  // a dead end behind them.
-  claim if succeeds and result.outcome is :isolated(shutdown) {
-    (shutdown.leave_open is not none) == skip_dead_ends
-  }
-
-  claim if succeeds and result.outcome is :isolated(shutdown) and skip_dead_ends {
-    shutdown.left_open() == @description.valves_where(
-      valve => @description.has_dead_end(leak, valve, shutdown.opened())
-    )
-  }
-
-  // Each valve on the edge is on just one of the two lists, and no other valve is on either.
-  claim if succeeds and result.outcome is :isolated(shutdown) {
-    every valve in @description.valves {
-      if @description.is_edge_valve(leak, valve) {
-        shutdown.close.has(valve.id) != shutdown.left_open().has(valve.id)
-      } else {
-        not shutdown.close.has(valve.id) and not shutdown.left_open().has(valve.id)
-      }
-    }
-  }
-
-  // A crew that skips dead ends closes no valve for nothing. Without any one, the leak would run
-  // on.
-  claim if succeeds and result.outcome is :isolated(shutdown) and skip_dead_ends {
-    every valve in shutdown.close {
-      @description.holds_back_water(leak, valve, shutdown.close, shutdown.opened())
-    }
-  }
-
-  // Each customer fares just as if the whole edge were closed, with the back-feed or without it.
-  claim if succeeds and result.outcome is :isolated(shutdown) {
-    @description.feeds_alike(
-      leak,
-      shutdown.close,
-      @description.edge_valves(leak),
-      shutdown.opened(),
-    ) and @description.feeds_alike(leak, shutdown.close, @description.edge_valves(leak), [])
-  }
-
-  // It only gives up if no choice of valves would do, and it names the sources that are to blame.
-  claim if succeeds and result.outcome is :impossible(_) {
-    every close: List<Text> { @description.is_fed(:pipe(leak), close, []) }
-  }
-
-  claim if succeeds and result.outcome is :impossible(unstoppable) {
-    unstoppable.sources == @description.sources_where(
-      source => @description.is_in_segment(leak, :junction(source.junction))
-    )
+  // The crew can read back the name of every pipe and valve in it.
+  claim if succeeds {
+    every name in result.pipes_and_valves() { is_legible(name) }
   }
 
   claim terminates
