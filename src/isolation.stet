@@ -99,11 +99,12 @@ pub spec fn Layout.loses_supply(self, customer: Int, close: [Size], open: [Size]
   @has_supply(customer, [], []) and not @has_supply(customer, close, open)
 }
 
-// What a back-feed relies on, of all that `isolate` claims.
+// What the rest of a plan relies on, of all that `isolate` claims.
 pub spec fn Layout.is_cutoff_for(self, leak: Size, cutoff: Cutoff) -> Bool {
   lists(cutoff.close, @joints.size, link => @is_edge_valve(leak, link))
     and not @is_fed(leak, cutoff.close, [])
     and lists(cutoff.losing_supply, @customers.size, i => @loses_supply(i, cutoff.close, []))
+    and lists(cutoff.already_dry, @customers.size, i => not @has_supply(i, [], []))
 }
 
 // The back-feed keeps every rule, for a cutoff that closes these valves.

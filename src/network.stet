@@ -5,7 +5,7 @@
 
 import ./description { Customer, Description, Part, Valve, ValveState, covers }
 import ./graph { Graph, Link }
-import ./isolation { Backfeed, Joint, Layout, ValveSplit }
+import ./isolation { Backfeed, Cutoff, Joint, Layout, ValveSplit }
 import ./legibility { first_hidden_char, is_legible }
 import ./names { DuplicateName, Kind, Names, UnknownName, is_repeated }
 import ./numbers { filters_agree, is_ascending, lists, picks }
@@ -14,6 +14,7 @@ import ./refusals { BadPart, NotClosed }
 
 part network/building, network/naming, network/planning, network/reports
 part proofs/network/agreement
+part proofs/network/assurances
 part proofs/network/backfeed
 part proofs/network/dead_ends
 part proofs/network/numbering

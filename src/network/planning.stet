@@ -22,6 +22,10 @@ pub fn Network.plan(self, leak: Str, backfeed: Bool = false, skip_dead_ends: Boo
   // These three follow from the definition.
   claim if succeeds and result.outcome is :isolated(shutdown) {
     @description.does_no_harm(leak, shutdown)
+  } by {
+    if succeeds and result.outcome is :isolated(shutdown) {
+      @assurances_follow(leak, backfeed, skip_dead_ends, shutdown)
+    }
   }
 
   // The plan never counts on water passing a valve that the record has shut without saying so, and
@@ -48,40 +52,67 @@ pub fn Network.plan(self, leak: Str, backfeed: Bool = false, skip_dead_ends: Boo
     overridden: @name_overridden(),
     segment: @name_segment(leak, found.segment),
     outcome: match found.verdict {
-      :isolated(shutdown) => {
-        close = @name_valves(shutdown.close)
-        losing_supply = @customers.of_numbers(shutdown.losing_supply)
-        already_dry = @customers.of_numbers(shutdown.already_dry)
-
-        proof @picks_valves(shutdown.close, close, valve => @description.is_edge_valve(leak, valve))
-        proof @supply_agrees(shutdown.close, close, [], [])
-        proof @closing_is_safe(place, leak, shutdown.close, close)
-        proof @customers_by_name(shutdown, close)
-        proof @named_if_dry(shutdown, close, losing_supply, already_dry)
-        prove every other: List<Text> {
-          @description.is_fed(:pipe(leak), other, []) or every customer in @description.customers {
-            if @description.loses_supply(customer, close, []) {
-              @description.loses_supply(customer, other, [])
-            }
-          }
-        } by {
-          @spared_by_name(place, leak, shutdown, close, other)
-        }
-
-        var named = Shutdown { close, losing_supply, already_dry }
-        opened = if backfeed { @add_backfeed(place, leak, shutdown, edit named) } else { [] }
-        if skip_dead_ends {
-          @leave_dead_ends_open(place, leak, shutdown.close, opened, edit named)
-        }
-
-        :isolated(named)
-      }
+      :isolated(cutoff) => :isolated(@plan_shutdown(place, leak, cutoff, backfeed, skip_dead_ends))
       :impossible(sources) => {
         proof @unstoppable_by_name(place, leak, sources)
         :impossible(Unstoppable { sources: @sources.of_numbers(sources) })
       }
     },
   }
+}
+
+// The back-feed is found first, since a main that it feeds isn't a dead end.
+fn Network.plan_shutdown(
+  self,
+  place: Size,
+  _leak: Str,
+  cutoff: Cutoff,
+  backfeed: Bool,
+  skip_dead_ends: Bool,
+) -> Shutdown {
+  proved require is_pipe_at(@description, place, _leak), @layout.is_cutoff_for(place, cutoff)
+  claim @description.is_shutdown_for(_leak, backfeed, skip_dead_ends, result)
+
+  feed = if backfeed { some(@layout.find_backfeed(place, cutoff)) } else { none }
+  opened = feed?.open else []
+  losing_supply = feed?.losing_supply else cutoff.losing_supply
+  split = if skip_dead_ends { some(@layout.find_dead_ends(cutoff.close, opened)) } else { none }
+  shutdown = Shutdown {
+    close: @name_valves(split?.close else cutoff.close),
+    leave_open: split.map(found => @name_valves(found.leave_open)),
+    open: feed.map(found => @name_valves(found.open)),
+    losing_supply: @customers.of_numbers(losing_supply),
+    back_fed: feed.map(found => @customers.of_numbers(found.back_fed)),
+    already_dry: @customers.of_numbers(cutoff.already_dry),
+  }
+
+  // The rest is proof. What the layout claims with the whole edge closed holds of this shutdown.
+  proof @edges_agree(place, _leak)
+  proof @safety_by_name(place, _leak, cutoff.close, opened, shutdown.opened())
+  prove @description.closes_the_edge(_leak, shutdown) by {
+    if split is some(found) {
+      @split_by_name(place, _leak, cutoff.close, opened, found, shutdown)
+    } else {
+      @picks_valves(
+        cutoff.close,
+        shutdown.close,
+        valve => @description.is_edge_valve(_leak, valve)
+          and not shutdown.left_open().has(valve.id),
+      )
+    }
+  }
+
+  proof @skipping_is_as_good(_leak, shutdown)
+  proof @losses_by_name(_leak, cutoff, opened, losing_supply, shutdown)
+  prove @description.opens_what_is_needed(_leak, shutdown)
+      and @description.lists_the_customers(shutdown) by {
+    if feed is some(found) {
+      @opening_by_name(place, _leak, cutoff.close, found, shutdown)
+      @back_fed_by_name(place, _leak, cutoff.close, found, shutdown)
+    }
+  }
+
+  shutdown
 }
 
 // Compares the plan that skips dead ends with the one that doesn't.
@@ -119,69 +150,4 @@ pub proof fn skipping_only_moves_valves(network: Network, leak: Str, backfeed: B
   claim if plain.outcome is :isolated(before) and skipping.outcome is :isolated(after) {
     after.open == before.open
   }
-}
-
-// Turns a shutdown that opens no valve into one with a back-feed, and returns the links to open.
-fn Network.add_backfeed(
-  self,
-  place: Size,
-  _leak: Str,
-  plain: isolation.Cutoff,
-  edit named: Shutdown,
-) -> List<Size> {
-  proved require is_pipe_at(@description, place, _leak), @are_same_valves(plain.close, named.close)
-  proved require @layout.is_cutoff_for(place, plain)
-  proved require named.already_dry
-    == @description.customers_where(customer => not @description.has_supply(customer, [], []))
-  claim named.close == old named.close and named.already_dry == old named.already_dry
-  claim named.leave_open == old named.leave_open
-  claim @are_ties_for(result, named.opened())
-  claim named.open is some(open)
-    and named.back_fed is some(back_fed)
-    and @is_opening_for(_leak, named.close, open)
-    and @are_customers_for(named.close, open, named.losing_supply, back_fed, named.already_dry)
-
-  found = @layout.find_backfeed(place, plain)
-  open = @name_valves(found.open)
-  losing_supply = @customers.of_numbers(found.losing_supply)
-  back_fed = @customers.of_numbers(found.back_fed)
-
-  proof @picks_valves(found.open, open, valve => valve.state is :closed and open.has(valve.id))
-  proof @opening_by_name(place, _leak, plain.close, named.close, found, open)
-  proof @back_fed_by_name(
-    place, plain.close, named.close, found, open, losing_supply, back_fed, named.already_dry,
-  )
-  named.open = open
-  named.losing_supply = losing_supply
-  named.back_fed = back_fed
-  found.open
-}
-
-// Takes the valves with only a dead end behind them off a shutdown's list to close.
-fn Network.leave_dead_ends_open(
-  self,
-  _place: Size,
-  _leak: Str,
-  edge: [Size],
-  opened: [Size],
-  edit named: Shutdown,
-) {
-  proved require is_pipe_at(@description, _place, _leak), @are_ties_for(opened, named.opened())
-  proved require lists(edge, @layout.joints.size, link => @layout.is_edge_valve(_place, link))
-  proved require named.close == @description.edge_valves(_leak), @are_same_valves(edge, named.close)
-  proved require not @description.is_fed(:pipe(_leak), named.close, named.opened())
-  claim named == Shutdown { ..old named, close: named.close, leave_open: named.leave_open }
-  claim named.leave_open is some(leave_open)
-    and @are_valves_for(_leak, named.close, leave_open, named.opened())
-    and @is_as_good_as(_leak, named.close, old named.close, named.opened())
-
-  found = @layout.find_dead_ends(edge, opened)
-  close = @name_valves(found.close)
-  leave_open = @name_valves(found.leave_open)
-
-  proof @dead_ends_by_name(_place, _leak, edge, opened, named.opened())
-  proof @split_by_name(_place, _leak, edge, opened, named.opened(), found, close, leave_open)
-  proof @skipping_is_as_good(_place, _leak, edge, opened, named.opened(), found, close)
-  named.close = close
-  named.leave_open = leave_open
 }

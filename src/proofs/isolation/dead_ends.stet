@@ -1,6 +1,13 @@
 // Why the valves on dead ends may be left open, and why no others may.
 part of isolation
 
+// These are just the valves on the edge that have water at them, in any order.
+pub spec fn Layout.are_wet_valves_of(self, edge: [Size], open: [Size], close: [Size]) -> Bool {
+  every link: Size {
+    close.has(link) == (edge.has(link) and @has_water_at(link, edge, open))
+  }
+}
+
 // Water gets to both ends of an open link, or to neither.
 proof fn ends_agree(layout: Layout, close: [Size], open: [Size], link: Size) {
   require link < layout.joints.size, layout.open_after(close, open)[link]
@@ -25,17 +32,17 @@ pub proof fn dead_ends_stay_dry(
   layout: Layout,
   edge: [Size],
   open: [Size],
-  split: ValveSplit,
+  close: [Size],
   fewer: [Size],
 ) {
-  require layout.is_split_of(edge, open, split), every link in fewer { open.has(link) }
+  require layout.are_wet_valves_of(edge, open, close), every link in fewer { open.has(link) }
   claim every place in 0..layout.graph.place_count {
-    layout.is_fed(place, split.close, fewer) == layout.is_fed(place, edge, fewer)
+    layout.is_fed(place, close, fewer) == layout.is_fed(place, edge, fewer)
   }
 
   spec links = layout.graph.links
   spec before = layout.open_after(edge, fewer)
-  spec after = layout.open_after(split.close, fewer)
+  spec after = layout.open_after(close, fewer)
   graph.routes_survive(links, before, layout.open_after(edge, open), layout.sources)
   graph.routes_survive(links, before, after, layout.sources)
 
@@ -66,15 +73,15 @@ pub proof fn skipping_more_feeds_leak(
   leak: Size,
   edge: [Size],
   open: [Size],
-  split: ValveSplit,
+  close: [Size],
   link: Size,
 ) {
-  require layout.is_split_of(edge, open, split),
-    split.close.has(link),
+  require layout.are_wet_valves_of(edge, open, close),
+    close.has(link),
     layout.is_edge_valve(leak, link)
-  claim layout.is_fed(leak, split.close.filter(other => other != link), open)
+  claim layout.is_fed(leak, close.filter(other => other != link), open)
 
-  spec rest = split.close.filter(other => other != link)
+  spec rest = close.filter(other => other != link)
   graph.routes_survive(
     layout.graph.links,
     layout.open_after(edge, open),

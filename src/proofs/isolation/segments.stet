@@ -33,7 +33,7 @@ pub proof fn segment_is_dry(layout: Layout, leak: Size, close: [Size], open: [Si
 }
 
 // So water that gets to a place never passes the segment's edge, and closing that doesn't stop it.
-proof fn edge_spares_the_most(layout: Layout, leak: Size, edge: [Size], other: [Size]) {
+pub proof fn edge_spares_the_most(layout: Layout, leak: Size, edge: [Size], other: [Size]) {
   require every link in edge { layout.is_edge_valve(leak, link) }
   require not layout.is_fed(leak, other, [])
   claim every place: Size {

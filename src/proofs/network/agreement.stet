@@ -27,13 +27,63 @@ proof fn Network.picks_valves(self, links: [Size], listed: [Text], test: pure fn
   filters_agree(@description.valves, valve => listed.has(valve.id), test)
 }
 
+// Leaving the same valve off both lists keeps them in step.
+proof fn Network.one_less_agrees(self, links: [Size], listed: [Text], number: Size) {
+  require @are_same_valves(links, listed), number < @link_of.size
+  claim @are_same_valves(
+    links.filter(other => other != @link_of[number]),
+    listed.filter(other => other != @description.valves[number].id),
+  )
+}
+
+// No two valves share a name, so a valve's name is listed just if that valve passes the test.
+proof fn Network.valve_is_listed_if(self, test: pure fn(Valve) -> Bool) {
+  claim every valve in @description.valves {
+    @description.valves_where(test).has(valve.id) == test(valve)
+  }
+}
+
+// Nor do two customers.
+proof fn Network.customer_is_listed_if(self, test: pure fn(Customer) -> Bool) {
+  claim every customer in @description.customers {
+    @description.customers_where(test).has(customer.id) == test(customer)
+  }
+}
+
 // The links that the named valves are on.
 spec fn Network.links_under(self, listed: [Text]) -> [Size] {
   claim @are_same_valves(result, listed) and result.size <= @link_of.size
+  claim every link in result { link < @valve_on.size and @valve_on[link] is not none }
 
   @link_of.filter(
     link => has_chosen(@valve_on, link, i => @valves.all.get(i) is some(name) and listed.has(name))
   )
+}
+
+spec fn Network.place_of(self, leak: Text) -> Size {
+  claim if @description.has_pipe(leak) { is_pipe_at(@description, result, leak) }
+
+  @description.pipes.find_where(pipe => pipe.id == leak) else 0
+}
+
+// The links are just those of the valves on the segment's edge.
+spec fn Network.is_edge_of(self, place: Size, leak: Text, edge: [Size]) -> Bool {
+  is_pipe_at(@description, place, leak)
+    and @are_same_valves(edge, @description.edge_valves(leak))
+    and (every link in edge { @layout.is_edge_valve(place, link) })
+    and every i, valve in @description.valves {
+      edge.has(@link_of[i]) == @description.is_edge_valve(leak, valve)
+    }
+}
+
+proof fn Network.edges_agree(self, place: Size, leak: Text) {
+  require is_pipe_at(@description, place, leak)
+  claim every i, valve in @description.valves {
+    @layout.is_edge_valve(place, @link_of[i]) == @description.is_edge_valve(leak, valve)
+      and @description.edge_valves(leak).has(valve.id) == @description.is_edge_valve(leak, valve)
+  }
+
+  @segments_agree(place, leak)
 }
 
 proof fn Network.supply_agrees(

@@ -1,52 +1,9 @@
-// Carries what `Layout.find_dead_ends` claims over from numbers to names.
+// Carries what `Layout.find_dead_ends` claims over from numbers to names, and shows that skipping
+// dead ends does as well as closing the whole edge.
 part of network
 
-// These links have closed valves, which are the named ones.
-spec fn Network.are_ties_for(self, open_links: [Size], open: [Text]) -> Bool {
-  @are_same_valves(open_links, open) and every link in open_links {
-    link < @layout.joints.size and @layout.joints[link] is :closed
-  }
-}
-
-// What `plan` claims of the valves to close and to leave open, when it skips dead ends.
-spec fn Network.are_valves_for(
-  self,
-  leak: Text,
-  close: [Text],
-  leave_open: [Text],
-  open: [Text],
-) -> Bool {
-  close == @description.valves_where(
-    valve => @description.is_edge_valve(leak, valve) and not leave_open.has(valve.id)
-  )
-    and leave_open
-      == @description.valves_where(valve => @description.has_dead_end(leak, valve, open))
-    and (every valve in @description.valves {
-      leave_open.has(valve.id) == @description.has_dead_end(leak, valve, open)
-        and close.has(valve.id)
-          == (@description.is_edge_valve(leak, valve) and not leave_open.has(valve.id))
-    })
-    and (every valve in leave_open { is_legible(valve) })
-    and every valve in close {
-      is_legible(valve) and @description.holds_back_water(leak, valve, close, open)
-    }
-}
-
-// Closing these valves does as well as closing the whole edge, with the back-feed or without it.
-spec fn Network.is_as_good_as(self, leak: Text, close: [Text], edge: [Text], open: [Text]) -> Bool {
-  @description.feeds_alike(leak, close, edge, open)
-    and @description.feeds_alike(leak, close, edge, [])
-    and @description.customers_where(customer => @description.loses_supply(customer, close, open))
-      == @description.customers_where(customer => @description.loses_supply(customer, edge, open))
-    and @description.customers_where(customer => @description.is_back_fed(customer, close, open))
-      == @description.customers_where(customer => @description.is_back_fed(customer, edge, open))
-    and every valve in open {
-      @description.is_needed(valve, close, open) == @description.is_needed(valve, edge, open)
-    }
-}
-
 // The segment is dry, so an edge valve has water at neither end just if it has none behind it.
-proof fn Network.dead_ends_by_name(
+proof fn Network.dead_ends_agree(
   self,
   place: Size,
   leak: Text,
@@ -54,11 +11,12 @@ proof fn Network.dead_ends_by_name(
   open_links: [Size],
   open: [Text],
 ) {
-  require is_pipe_at(@description, place, leak), @are_same_valves(open_links, open)
-  require lists(edge, @layout.joints.size, link => @layout.is_edge_valve(place, link))
-  require @are_same_valves(edge, @description.edge_valves(leak))
+  require @is_edge_of(place, leak, edge), @are_same_valves(open_links, open)
   require not @description.is_fed(:pipe(leak), @description.edge_valves(leak), open)
-  claim @are_dead_ends(leak, edge, open_links, open)
+  claim every i, valve in @description.valves {
+    @description.has_dead_end(leak, valve, open)
+      == (edge.has(@link_of[i]) and not @layout.has_water_at(@link_of[i], edge, open_links))
+  }
 
   @segments_agree(place, leak)
   @supply_agrees(edge, @description.edge_valves(leak), open_links, open)
@@ -69,116 +27,116 @@ proof fn Network.dead_ends_by_name(
   }
 }
 
-spec fn Network.are_dead_ends(
-  self,
-  leak: Text,
-  edge: [Size],
-  open_links: [Size],
-  open: [Text],
-) -> Bool {
-  every i, valve in @description.valves {
-    @description.is_edge_valve(leak, valve) == edge.has(@link_of[i])
-      and @description.has_dead_end(leak, valve, open)
-        == (edge.has(@link_of[i]) and not @layout.has_water_at(@link_of[i], edge, open_links))
-  }
-}
-
 proof fn Network.split_by_name(
   self,
   place: Size,
   leak: Text,
   edge: [Size],
   open_links: [Size],
-  open: [Text],
   found: ValveSplit,
-  close: [Text],
-  leave_open: [Text],
+  shutdown: Shutdown,
 ) {
-  require is_pipe_at(@description, place, leak), @are_same_valves(open_links, open)
-  require every link in edge { @layout.is_edge_valve(place, link) }
-  require @layout.is_split_of(edge, open_links, found), @are_dead_ends(leak, edge, open_links, open)
-  require @are_valves_on(found.close, close), @are_valves_on(found.leave_open, leave_open)
-  claim @are_valves_for(leak, close, leave_open, open)
+  spec open = shutdown.opened()
+  spec leave_open = shutdown.left_open()
 
+  require @is_edge_of(place, leak, edge), @are_same_valves(open_links, open)
+  require not @description.is_fed(:pipe(leak), @description.edge_valves(leak), open)
+  require @layout.is_split_of(edge, open_links, found)
+  require @are_valves_on(found.close, shutdown.close), @are_valves_on(found.leave_open, leave_open)
+
+  claim @description.closes_the_edge(leak, shutdown)
+
+  @dead_ends_agree(place, leak, edge, open_links, open)
   @picks_valves(found.leave_open, leave_open, valve => @description.has_dead_end(leak, valve, open))
   @picks_valves(
     found.close,
-    close,
+    shutdown.close,
     valve => @description.is_edge_valve(leak, valve) and not leave_open.has(valve.id),
   )
+}
 
-  prove every i, valve in @description.valves {
-    if close.has(valve.id) { @description.holds_back_water(leak, valve.id, close, open) }
-  } by {
-    spec link = @link_of[i]
-    isolation.skipping_more_feeds_leak(@layout, place, edge, open_links, found, link)
-    @supply_agrees(
-      found.close.filter(other => other != link),
-      close.filter(other => other != valve.id),
-      open_links,
-      open,
+// The shutdown skips dead ends, and its valves to close are those that have water at them.
+spec fn Network.closes_the_wet_valves(self, leak: Text, shutdown: Shutdown) -> Bool {
+  edge = @links_under(@description.edge_valves(leak))
+  @is_edge_of(@place_of(leak), leak, edge)
+    and @layout.are_wet_valves_of(
+      edge,
+      @links_under(shutdown.opened()),
+      @links_under(shutdown.close),
     )
-  }
 }
 
-proof fn Network.alike_by_name(
-  self,
-  place: Size,
-  leak: Text,
-  links: [Size],
-  close: [Text],
-  other_links: [Size],
-  other: [Text],
-  open_links: [Size],
-  open: [Text],
-) {
-  require is_pipe_at(@description, place, leak), @are_same_valves(open_links, open)
-  require @are_same_valves(links, close), @are_same_valves(other_links, other)
-  require every at in 0..@layout.graph.place_count {
-    @layout.is_fed(at, links, open_links) == @layout.is_fed(at, other_links, open_links)
-  }
+proof fn Network.skipping_by_number(self, leak: Text, shutdown: Shutdown) {
+  spec whole = @description.edge_valves(leak)
+  spec open = shutdown.opened()
 
-  claim @description.feeds_alike(leak, close, other, open)
+  require @description.has_pipe(leak), @description.closes_the_edge(leak, shutdown)
+  require shutdown.leave_open is not none, not @description.is_fed(:pipe(leak), whole, open)
 
-  @supply_agrees(links, close, open_links, open)
-  @supply_agrees(other_links, other, open_links, open)
+  claim @closes_the_wet_valves(leak, shutdown)
+
+  @edges_agree(@place_of(leak), leak)
+  @dead_ends_agree(@place_of(leak), leak, @links_under(whole), @links_under(open), open)
+  @valve_is_listed_if(valve => @description.has_dead_end(leak, valve, open))
+  @valve_is_listed_if(
+    valve => @description.is_edge_valve(leak, valve) and not shutdown.left_open().has(valve.id)
+  )
 }
 
-proof fn Network.skipping_is_as_good(
-  self,
-  place: Size,
-  leak: Text,
-  edge: [Size],
-  open_links: [Size],
-  open: [Text],
-  found: ValveSplit,
-  close: [Text],
-) {
+// Skipping makes no difference, even if only some of the valves to open are opened.
+proof fn Network.skipping_feeds_alike(self, leak: Text, shutdown: Shutdown, opened: [Text]) {
   spec whole = @description.edge_valves(leak)
 
-  require is_pipe_at(@description, place, leak), @layout.is_split_of(edge, open_links, found)
-  require @are_same_valves(edge, whole),
-    @are_same_valves(open_links, open),
-    @are_same_valves(found.close, close)
+  require @closes_the_wet_valves(leak, shutdown),
+    every name in opened { shutdown.opened().has(name) }
 
-  claim @is_as_good_as(leak, close, whole, open)
+  claim @description.feeds_alike(leak, shutdown.close, whole, opened)
 
-  isolation.dead_ends_stay_dry(@layout, edge, open_links, found, open_links)
-  @alike_by_name(place, leak, found.close, close, edge, whole, open_links, open)
-  isolation.dead_ends_stay_dry(@layout, edge, open_links, found, [])
-  @alike_by_name(place, leak, found.close, close, edge, whole, [], [])
-  filters_agree(
-    @description.customers,
-    customer => @description.loses_supply(customer, close, open),
-    customer => @description.loses_supply(customer, whole, open),
+  isolation.dead_ends_stay_dry(
+    @layout,
+    @links_under(whole),
+    @links_under(shutdown.opened()),
+    @links_under(shutdown.close),
+    @links_under(opened),
   )
+  @supply_agrees(@links_under(shutdown.close), shutdown.close, @links_under(opened), opened)
+  @supply_agrees(@links_under(whole), whole, @links_under(opened), opened)
+}
 
-  prove every valve in open {
-    @description.is_needed(valve, close, open) == @description.is_needed(valve, whole, open)
-  } by {
-    spec others = open.filter(other => other != valve)
-    spec fewer = @links_under(others)
-    isolation.dead_ends_stay_dry(@layout, edge, open_links, found, fewer)
-    @alike_by_name(place, leak, found.close, close, edge, whole, fewer, others)
+// Customers fare as if the whole edge were closed, and need the same valves opened.
+spec fn Network.is_as_good_as_whole_edge(self, leak: Text, shutdown: Shutdown) -> Bool {
+  open = shutdown.opened()
+  @description.skips_at_no_cost(leak, shutdown) and every valve in open {
+    @description.is_needed(valve, shutdown.close, open)
+      == @description.is_needed(valve, @description.edge_valves(leak), open)
+  }
+}
+
+proof fn Network.skipping_is_as_good(self, leak: Text, shutdown: Shutdown) {
+  spec whole = @description.edge_valves(leak)
+  spec open = shutdown.opened()
+
+  require @description.has_pipe(leak), @description.closes_the_edge(leak, shutdown)
+  require not @description.is_fed(:pipe(leak), whole, open)
+
+  claim @is_as_good_as_whole_edge(leak, shutdown)
+
+  if shutdown.leave_open is none {
+    filters_agree(
+      @description.valves,
+      valve => @description.is_edge_valve(leak, valve) and not shutdown.left_open().has(valve.id),
+      valve => @description.is_edge_valve(leak, valve),
+    )
+    prove shutdown.close == whole
+  } else {
+    @skipping_by_number(leak, shutdown)
+    @skipping_feeds_alike(leak, shutdown, open)
+    @skipping_feeds_alike(leak, shutdown, [])
+    prove every valve in open {
+      @description.is_needed(valve, shutdown.close, open)
+        == @description.is_needed(valve, whole, open)
+    } by {
+      @skipping_feeds_alike(leak, shutdown, open.filter(other => other != valve))
+    }
   }
 }

@@ -1,107 +1,79 @@
-// Carries what `Layout.isolate` claims of its outcome over from numbers to names.
+// Carries what `Layout.isolate` claims over from numbers to names.
 part of network
 
-proof fn Network.customers_by_name(self, shutdown: isolation.Cutoff, close: [Text]) {
-  require @are_same_valves(shutdown.close, close)
+// The lists of those who lose supply and who had none, once these links are opened.
+proof fn Network.losses_by_name(
+  self,
+  leak: Text,
+  cutoff: Cutoff,
+  open_links: [Size],
+  losing: [Size],
+  shutdown: Shutdown,
+) {
+  spec open = shutdown.opened()
+
+  require @are_same_valves(cutoff.close, @description.edge_valves(leak))
+  require @are_same_valves(open_links, open), @description.skips_at_no_cost(leak, shutdown)
   require lists(
-    shutdown.losing_supply,
+    losing,
     @layout.customers.size,
-    i => @layout.loses_supply(i, shutdown.close, []),
+    i => @layout.loses_supply(i, cutoff.close, open_links),
   )
-  require lists(
-    shutdown.already_dry,
-    @layout.customers.size,
-    i => not @layout.has_supply(i, [], []),
+  require lists(cutoff.already_dry, @layout.customers.size, i => not @layout.has_supply(i, [], []))
+
+  claim losing.map(i => @customers.all[i]) == @description.customers_where(
+    customer => @description.loses_supply(customer, shutdown.close, open)
   )
-  claim shutdown.losing_supply.map(i => @customers.all[i])
-    == @description.customers_where(customer => @description.loses_supply(customer, close, []))
-  claim shutdown.already_dry.map(i => @customers.all[i])
+  claim cutoff.already_dry.map(i => @customers.all[i])
     == @description.customers_where(customer => not @description.has_supply(customer, [], []))
 
   @supply_agrees([], [], [], [])
-  @supply_agrees(shutdown.close, close, [], [])
+  @supply_agrees(cutoff.close, @description.edge_valves(leak), open_links, open)
   picks(
     @description.customers,
-    shutdown.losing_supply,
-    customer => @description.loses_supply(customer, close, []),
+    losing,
+    customer => @description.loses_supply(customer, shutdown.close, open),
     customer => customer.id,
     @customers.all,
   )
   picks(
     @description.customers,
-    shutdown.already_dry,
+    cutoff.already_dry,
     customer => not @description.has_supply(customer, [], []),
     customer => customer.id,
     @customers.all,
   )
 }
 
-// Closing valves brings water to nobody, so the two lists together have just those who end up dry.
-proof fn Network.named_if_dry(
-  self,
-  shutdown: isolation.Cutoff,
-  close: [Text],
-  losing: [Text],
-  dry: [Text],
-) {
-  require @are_same_valves(shutdown.close, close)
-  require lists(
-    shutdown.losing_supply,
-    @layout.customers.size,
-    i => @layout.loses_supply(i, shutdown.close, []),
-  )
-  require lists(
-    shutdown.already_dry,
-    @layout.customers.size,
-    i => not @layout.has_supply(i, [], []),
-  )
-  require losing == shutdown.losing_supply.map(i => @customers.all[i])
-  require dry == shutdown.already_dry.map(i => @customers.all[i])
-  claim every customer in @description.customers {
-    @description.has_supply(customer, close, [])
-      != (losing.has(customer.id) or dry.has(customer.id))
-  }
-
-  @supply_agrees(shutdown.close, close, [], [])
-  graph.routes_survive(
-    @layout.graph.links,
-    @layout.open_after(shutdown.close, []),
-    @layout.open_after([], []),
-    @layout.sources,
-  )
-
-  // No two customers share a name, so being listed by number and by name are the same.
-  prove every i, name in @customers.all { shutdown.already_dry.has(i) == dry.has(name) }
-}
-
-proof fn Network.spared_by_name(
+// With the whole edge closed and these links opened, the water goes nowhere that it shouldn't.
+proof fn Network.safety_by_name(
   self,
   place: Size,
   leak: Text,
-  shutdown: isolation.Cutoff,
-  close: [Text],
-  other: [Text],
+  edge: [Size],
+  open_links: [Size],
+  open: [Text],
 ) {
-  require is_pipe_at(@description, place, leak), @are_same_valves(shutdown.close, close)
-  require lists(
-    shutdown.losing_supply,
-    @layout.customers.size,
-    i => @layout.loses_supply(i, shutdown.close, []),
-  )
-  require every links: List<Size> {
-    @layout.is_fed(place, links, [])
-      or every i in shutdown.losing_supply { not @layout.has_supply(i, links, []) }
+  spec whole = @description.edge_valves(leak)
+
+  require @is_edge_of(place, leak, edge), @are_same_valves(open_links, open)
+  require not @layout.is_fed(place, edge, []),
+    open_links.is_empty() or @layout.is_safe(place, edge, open_links)
+
+  claim not @description.is_fed(:pipe(leak), whole, []) and @description.is_safe(leak, whole, open)
+
+  // Closing valves takes water nowhere new.
+  if open_links.is_empty() {
+    graph.routes_survive(
+      @layout.graph.links,
+      @layout.open_after(edge, open_links),
+      @layout.open_after([], []),
+      @layout.sources,
+    )
   }
 
-  claim @description.is_fed(:pipe(leak), other, []) or every customer in @description.customers {
-    if @description.loses_supply(customer, close, []) {
-      @description.loses_supply(customer, other, [])
-    }
-  }
-
-  @supply_agrees([], [], [], [])
-  @supply_agrees(shutdown.close, close, [], [])
-  @supply_agrees(@links_under(other), other, [], [])
+  @supply_agrees(edge, whole, [], [])
+  @safety_agrees(place, leak, edge, whole, open_links, open)
 }
 
 proof fn Network.unstoppable_by_name(self, place: Size, leak: Text, sources: [Size]) {
