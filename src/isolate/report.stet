@@ -10,10 +10,10 @@ part proofs/report
 pub spec fn lines_for(plan: Plan) -> [[u8]] {
   verdict = match plan.outcome {
     :isolated(shutdown) => [
-      "The leak in pipe ".bytes + shown(plan.leak) + " can be isolated.".bytes,
+      "The leak in pipe ".bytes + printed_bytes(plan.leak) + " can be isolated.".bytes,
     ] + shutdown_listings(shutdown)
     :impossible(unstoppable) => [
-      "The leak in pipe ".bytes + shown(plan.leak) + " CANNOT be isolated.".bytes,
+      "The leak in pipe ".bytes + printed_bytes(plan.leak) + " CANNOT be isolated.".bytes,
     ] + listing("Sources that no working valve shuts off", unstoppable.sources)
   }
 
@@ -43,13 +43,6 @@ spec fn common_listings(plan: Plan) -> [[u8]] {
 }
 
 spec fn shutdown_listings(shutdown: Shutdown) -> [[u8]] {
-  claim has_line_for_each(result, shutdown.close)
-  claim has_line_for_each(result, shutdown.left_open())
-  claim has_line_for_each(result, shutdown.opened())
-  claim has_line_for_each(result, shutdown.losing_supply)
-  claim has_line_for_each(result, shutdown.back_fed else [])
-  claim has_line_for_each(result, shutdown.already_dry)
-
   listing("Valves to close", shutdown.close)
     + listing_if_asked("Valves to open", shutdown.open)
     + listing("Customers who lose supply", shutdown.losing_supply)
@@ -64,7 +57,7 @@ spec fn listing(title: Str, names: [Text]) -> [[u8]] {
 
   if names.is_empty() { return [[], title.bytes + ": none".bytes] }
   [[], title.bytes + " (".bytes + signed_decimal(names.size) + "):".bytes]
-    + names.map(name => "  ".bytes + shown(name))
+    + names.map(name => "  ".bytes + printed_bytes(name))
 }
 
 spec fn listing_if_any(title: Str, names: [Text]) -> [[u8]] {
@@ -76,7 +69,7 @@ spec fn listing_if_asked(title: Str, asked_for: List<Text>?) -> [[u8]] {
 }
 
 // A name as it's printed. Each character that could disturb the page is replaced.
-spec fn shown(name: Str) -> [u8] {
+spec fn printed_bytes(name: Str) -> [u8] {
   claim result == name.bytes or name.chars.remaining().any(c => c.is_unsafe_to_print()) by {
     chars_are_code_points(name)
     unicode.utf8_round_trips_text(name)
@@ -88,11 +81,30 @@ spec fn shown(name: Str) -> [u8] {
 
 // Every pipe and valve is printed by its own name, byte for byte.
 pub spec fn has_exact_names(plan: Plan) -> Bool {
-  every name in plan.pipes_and_valves() { shown(name) == name.bytes }
+  every name in plan.pipes_and_valves() { printed_bytes(name) == name.bytes }
+}
+
+// Every name in the plan's lists, apart from the segment's junctions.
+spec fn names_in(plan: Plan) -> [Text] {
+  in_outcome = match plan.outcome {
+    :isolated(shutdown) => names_in_shutdown(shutdown)
+    :impossible(unstoppable) => unstoppable.sources
+  }
+
+  in_outcome + plan.segment.pipes + plan.segment.stuck_valves + plan.overridden
+}
+
+spec fn names_in_shutdown(shutdown: Shutdown) -> [Text] {
+  shutdown.close
+    + shutdown.opened()
+    + shutdown.losing_supply
+    + (shutdown.back_fed else [])
+    + shutdown.already_dry
+    + shutdown.left_open()
 }
 
 spec fn has_line_for_each(lines: [[u8]], names: [Text]) -> Bool {
-  every name in names { lines.has("  ".bytes + shown(name)) }
+  every name in names { lines.has("  ".bytes + printed_bytes(name)) }
 }
 
 pub fn text(plan: Plan) -> Text {
@@ -100,26 +112,13 @@ pub fn text(plan: Plan) -> Text {
   spec lines = result.bytes.parts('\n')
   claim lines == lines_for(plan) + [[]]
 
-  // No valve, customer or source goes missing, and nor does a stuck valve, whatever the outcome.
-  claim has_line_for_each(lines, plan.segment.stuck_valves)
-  claim has_line_for_each(lines, plan.overridden)
-  claim if plan.outcome is :isolated(shutdown) {
-    has_line_for_each(lines, shutdown.close)
-      and has_line_for_each(lines, shutdown.left_open())
-      and has_line_for_each(lines, shutdown.opened())
-      and has_line_for_each(lines, shutdown.losing_supply)
-      and has_line_for_each(lines, shutdown.back_fed else [])
-      and has_line_for_each(lines, shutdown.already_dry)
-  }
-
-  claim if plan.outcome is :impossible(unstoppable) {
-    has_line_for_each(lines, unstoppable.sources)
-  }
+  // No valve, customer, source or pipe goes missing, whatever the outcome.
+  claim has_line_for_each(lines, names_in(plan))
 
   // A crew that's sent to open a valve gets both warnings, and no other crew gets either.
   claim every warning in warning_lines() { lines.has(warning) == opens_a_valve(plan) }
 
-  leak = show(plan.leak)
+  leak = safe_to_print(plan.leak)
   verdict = match plan.outcome {
     :isolated(shutdown) =>
       "The leak in pipe {leak} can be isolated.\n" + shutdown_sections(shutdown)
@@ -146,16 +145,8 @@ fn warnings_if_opening(plan: Plan) -> Text {
 
   :isolated(shutdown) = plan.outcome else return ""
   if (shutdown.open else []).is_empty() { return "" }
-  paragraph(
-    "Close every valve that's listed to close before you open any.",
-    "If you plan again, close any valve you opened that the new plan doesn't list to open.",
-  )
-}
-
-fn paragraph(first: Str, second: Str) -> Text {
-  proved require not first.has('\n'), not second.has('\n')
-  claim is_made_of(result, [[], first.bytes, second.bytes])
-
+  first = "Close every valve that's listed to close before you open any."
+  second = "If you plan again, close any valve you opened that the new plan doesn't list to open."
   "\n{first}\n{second}\n"
 }
 
@@ -180,10 +171,10 @@ fn section(title: Str, names: [Text]) -> Text {
   var lines = "\n{title} ({names.size}):\n"
   for at, name in names {
     invariant lines.bytes
-      == joined(heading) + joined(names[..at].map(each => "  ".bytes + shown(each)))
-    invariant every each in names[..at] { not shown(each).has('\n') }
+      == joined(heading) + joined(names[..at].map(each => "  ".bytes + printed_bytes(each)))
+    invariant every each in names[..at] { not printed_bytes(each).has('\n') }
 
-    lines.add("  {show(name)}\n")
+    lines.add("  {safe_to_print(name)}\n")
   }
 
   lines
@@ -203,8 +194,8 @@ fn section_if_asked(title: Str, asked_for: List<Text>?) -> Text {
   if asked_for is some(names) { section(title, names) } else { "" }
 }
 
-fn show(name: Str) -> Text {
-  claim result.bytes == shown(name) and not result.has('\n')
+fn safe_to_print(name: Str) -> Text {
+  claim result.bytes == printed_bytes(name) and not result.has('\n')
   claim result == name or name.chars.remaining().any(c => c.is_unsafe_to_print())
 
   safe = printf.replace_control_chars(name)

@@ -26,33 +26,9 @@ proof fn splits_into_lines(page: [u8], lines: [[u8]]) {
 }
 
 proof fn lists_every_name(plan: Plan) {
-  claim has_line_for_each(lines_for(plan), plan.segment.stuck_valves)
-  claim has_line_for_each(lines_for(plan), plan.overridden)
-  claim if plan.outcome is :isolated(shutdown) {
-    has_line_for_each(lines_for(plan), shutdown.close)
-  }
+  claim has_line_for_each(lines_for(plan), names_in(plan))
 
-  claim if plan.outcome is :isolated(shutdown) {
-    has_line_for_each(lines_for(plan), shutdown.losing_supply)
-  }
-
-  claim if plan.outcome is :isolated(shutdown) {
-    has_line_for_each(lines_for(plan), shutdown.opened())
-  }
-
-  claim if plan.outcome is :isolated(shutdown) {
-    has_line_for_each(lines_for(plan), shutdown.back_fed else [])
-  }
-
-  claim if plan.outcome is :isolated(shutdown) {
-    has_line_for_each(lines_for(plan), shutdown.already_dry)
-  }
-
-  claim if plan.outcome is :isolated(shutdown) {
-    has_line_for_each(lines_for(plan), shutdown.left_open())
-  }
-
-  claim if plan.outcome is :impossible(unstoppable) {
-    has_line_for_each(lines_for(plan), unstoppable.sources)
+  if plan.outcome is :isolated(shutdown) {
+    prove has_line_for_each(shutdown_listings(shutdown), names_in_shutdown(shutdown))
   }
 }
