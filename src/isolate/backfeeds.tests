@@ -133,11 +133,13 @@ test "--backfeed doesn't change a leak that can't be isolated" with scenarios {
   expect run_on(hill, "trunk --backfeed --json") == run_on(hill, "trunk --json")
 }
 
+const during: [u8] = embed "../../examples/during.json"
+
 test "a second job keeps the first trench dry once its valves are described" with scenarios {
-  v8_closed = replaced(hill, `"state": "open"`, `"state": "closed"`)
+  expect during == replaced(hill, `"state": "open"`, `"state": "closed"`)
   expect summary(hill, "track --backfeed") == "close V8, lose farm"
   expect summary(hill, "south --backfeed") == "close V3 V6 V7, open T1, lose school, back-feed farm"
-  expect summary(v8_closed, "south --backfeed") == "close V3 V6 V7, lose school, dry farm"
+  expect summary(during, "south --backfeed") == "close V3 V6 V7, lose school, dry farm"
 }
 
 const warnings = """
