@@ -85,9 +85,7 @@ fn Network.name_valves(self, links: [Size]) -> List<Text> {
   valves = found.sorted()
   named = @valves.of_numbers(valves)
 
-  prove is_ascending(valves) and every valve in valves { valve < @link_of.size }
   prove every valve, link in @link_of { valves.has(valve) == links.has(link) }
-  prove @are_same_valves(links, named)
   proof picks(
     @description.valves,
     valves,

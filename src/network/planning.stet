@@ -1,4 +1,4 @@
-// Plans the shutdown for a leak.
+// Makes a plan, by asking the layout and naming what it finds.
 part of network
 
 // Plans the shutdown for a leak in the named pipe. With `backfeed`, it also says which closed
@@ -19,7 +19,7 @@ pub fn Network.plan(self, leak: Str, backfeed: Bool = false, skip_dead_ends: Boo
       }
   }
 
-  // These three follow from the definition.
+  // The next three follow from that definition. A shutdown harms neither crew nor customers.
   claim if succeeds and result.outcome is :isolated(shutdown) {
     @description.does_no_harm(leak, shutdown)
   } by {
@@ -39,6 +39,8 @@ pub fn Network.plan(self, leak: Str, backfeed: Bool = false, skip_dead_ends: Boo
   // The crew can read back the name of every pipe and valve in it.
   claim if succeeds {
     every name in result.pipes_and_valves() { is_legible(name) }
+  } by {
+    if succeeds { @names_are_legible(result) }
   }
 
   claim terminates

@@ -118,10 +118,6 @@ proof fn Network.customers_are_listed_once(self, leak: Text, shutdown: Shutdown)
       @layout.is_fed(place, [], [])
     }
   }
-
-  prove every customer in @description.customers {
-    if @description.has_supply(customer, close, open) { @description.has_supply(customer, [], []) }
-  }
 }
 
 // Any valves that stop the leak spare no more than the whole edge does, and the shutdown does at
@@ -152,5 +148,26 @@ proof fn Network.nobody_could_be_spared(self, leak: Text, shutdown: Shutdown) {
       @links_under(whole),
       @links_under(other),
     )
+  }
+}
+
+// Each list is picked from the description's pipes or valves, whose names are all legible.
+proof fn Network.names_are_legible(self, plan: Plan) {
+  require @description.has_pipe(plan.leak), @description.is_segment_of(plan.leak, plan.segment)
+  require every name in plan.overridden { is_legible(name) }
+  require if plan.outcome is :isolated(shutdown) {
+    @description.closes_the_edge(plan.leak, shutdown)
+      and @description.opens_what_is_needed(plan.leak, shutdown)
+  }
+
+  claim every name in plan.pipes_and_valves() { is_legible(name) }
+
+  prove every name in plan.segment.pipes { is_legible(name) }
+  prove every name in plan.segment.stuck_valves { is_legible(name) }
+
+  if plan.outcome is :isolated(shutdown) {
+    prove every name in shutdown.close { is_legible(name) }
+    prove every name in shutdown.left_open() { is_legible(name) }
+    prove every name in shutdown.opened() { is_legible(name) }
   }
 }

@@ -21,10 +21,6 @@ proof fn Network.dead_ends_agree(
   @segments_agree(place, leak)
   @supply_agrees(edge, @description.edge_valves(leak), open_links, open)
   isolation.segment_is_dry(@layout, place, edge, open_links)
-  prove every i, valve in @description.valves {
-    @part_at(@layout.graph.links[@link_of[i]].a) == :pipe(valve.pipe)
-      and @part_at(@layout.graph.links[@link_of[i]].b) == :junction(valve.junction)
-  }
 }
 
 proof fn Network.split_by_name(
@@ -127,9 +123,10 @@ proof fn Network.skipping_is_as_good(self, leak: Text, shutdown: Shutdown) {
       valve => @description.is_edge_valve(leak, valve) and not shutdown.left_open().has(valve.id),
       valve => @description.is_edge_valve(leak, valve),
     )
-    prove shutdown.close == whole
   } else {
     @skipping_by_number(leak, shutdown)
+
+    // It holds with all of the valves opened, with none, and with all but one.
     @skipping_feeds_alike(leak, shutdown, open)
     @skipping_feeds_alike(leak, shutdown, [])
     prove every valve in open {
